@@ -1,0 +1,19 @@
+// Vectors as a textbook has them, for claims to use. None of this is built into the program.
+
+pub spec data Vector { x: Int, y: Int, z: Int }
+
+pub spec fn Vector.minus(self, other: Vector) -> Vector {
+  Vector { x: @x - other.x, y: @y - other.y, z: @z - other.z }
+}
+
+pub spec fn Vector.dot(self, other: Vector) -> Int { @x * other.x + @y * other.y + @z * other.z }
+
+pub spec fn Vector.cross(self, other: Vector) -> Vector {
+  Vector {
+    x: @y * other.z - @z * other.y,
+    y: @z * other.x - @x * other.z,
+    z: @x * other.y - @y * other.x,
+  }
+}
+
+pub spec fn Vector.length_squared(self) -> Int { @dot(self) }

@@ -1,0 +1,58 @@
+// Points and vectors. A vector holds big integers, so nothing overflows and nothing is rounded.
+import big { Integer }
+import ./ideal
+
+pub data Point { x: Int, y: Int, z: Int }
+pub data Vector { x: Integer, y: Integer, z: Integer }
+
+pub fn Point.new(x: Int, y: Int, z: Int) -> Point { Point { x, y, z } }
+
+pub spec fn Point.value(self) -> ideal.Vector { ideal.Vector { x: @x, y: @y, z: @z } }
+
+pub spec fn Vector.value(self) -> ideal.Vector {
+  ideal.Vector { x: @x.value(), y: @y.value(), z: @z.value() }
+}
+
+// Returns the vector that leads from this point to `end`.
+pub fn Point.to(self, end: Point) -> Vector {
+  claim result.value() == end.value().minus(@value())
+
+  Vector {
+    x: Integer.from_i128(i128(end.x) - @x),
+    y: Integer.from_i128(i128(end.y) - @y),
+    z: Integer.from_i128(i128(end.z) - @z),
+  }
+}
+
+pub fn Vector.dot(self, other: Vector) -> Integer {
+  claim result.value() == @value().dot(other.value())
+
+  @x.mul(other.x).add(@y.mul(other.y)).add(@z.mul(other.z))
+}
+
+pub fn Vector.cross(self, other: Vector) -> Vector {
+  claim result.value() == @value().cross(other.value())
+
+  Vector {
+    x: @y.mul(other.z).sub(@z.mul(other.y)),
+    y: @z.mul(other.x).sub(@x.mul(other.z)),
+    z: @x.mul(other.y).sub(@y.mul(other.x)),
+  }
+}
+
+pub fn Vector.length_squared(self) -> Integer {
+  claim result.value() == @value().length_squared()
+
+  @dot(self)
+}
+
+pub data Plane { origin: Point, normal: Vector }
+
+// The normal points to the side from which a, b and c are seen to run counterclockwise.
+pub fn Plane.through(a: Point, b: Point, c: Point) -> Plane {
+  Plane { origin: a, normal: a.to(b).cross(a.to(c)) }
+}
+
+// Returns the point's distance from the plane, times the normal's length. It's positive on the side
+// that the normal points to.
+pub fn Plane.height(self, point: Point) -> Integer { @normal.dot(@origin.to(point)) }
