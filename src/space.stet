@@ -56,3 +56,5 @@ pub fn Plane.through(a: Point, b: Point, c: Point) -> Plane {
 // Returns the point's distance from the plane, times the normal's length. It's positive on the side
 // that the normal points to.
 pub fn Plane.height(self, point: Point) -> Integer { @normal.dot(@origin.to(point)) }
+
+pub fn Plane.is_under(self, point: Point) -> Bool { @height(point).sign() > 0 }
