@@ -17,6 +17,9 @@ pub fn Triangle.plane(self, points: [Point]) -> Plane {
   Plane.through(points[@a], points[@b], points[@c])
 }
 
+// Returns the corner that isn't on the edge.
+pub fn Triangle.opposite(self, edge: Edge) -> Size { @a + @b + @c - edge.start - edge.end }
+
 // Returns the same edge as the triangle on its other side has it.
 pub fn Edge.reversed(self) -> Edge { Edge { start: @end, end: @start } }
 
@@ -54,8 +57,7 @@ fn first_positions(points: [Point]) -> List<Size> {
 fn tetrahedron(points: [Point]) -> [Triangle; 4] {
   first = points.first() else fail Flat {}
   second = points.find_where(point => point != first) else fail Flat {}
-  line = first.to(points[second])
-  third = points.find_where(point => not line.cross(first.to(point)).length_squared().is_zero())
+  third = points.find_where(point => not space.are_in_line(first, points[second], point))
     else fail Flat {}
   base = Plane.through(first, points[second], points[third])
   apex = points.find_where(point => not base.height(point).is_zero()) else fail Flat {}
