@@ -17,3 +17,11 @@ pub spec fn Vector.cross(self, other: Vector) -> Vector {
 }
 
 pub spec fn Vector.length_squared(self) -> Int { @dot(self) }
+
+// An angle from 0° to 90°, as the squares of two sides of a right triangle that has it.
+pub spec data Angle { opposite_squared: Int, hypotenuse_squared: Int }
+
+// A smaller angle has a smaller sine.
+pub spec fn Angle.is_below(self, other: Angle) -> Bool {
+  @opposite_squared * other.hypotenuse_squared < other.opposite_squared * @hypotenuse_squared
+}
