@@ -26,6 +26,29 @@ pub fn Angle.is_below(self, other: Angle) -> Bool {
   mine.compare(theirs) < 0
 }
 
+pub fn smallest(angles: [Angle]) -> Angle {
+  require not angles.is_empty()
+
+  claim any angle in angles { angle.value() == result.value() }
+  claim every angle in angles { not angle.value().is_below(result.value()) }
+
+  var least = 0
+  for at, angle in angles {
+    invariant 0 <= least < angles.size
+    invariant every i in 0..at { not angles[i].value().is_below(angles[least].value()) }
+
+    if angle.is_below(angles[least]) {
+      prove every i in 0..at { not angles[i].value().is_below(angle.value()) } by {
+        ideal.below_is_transitive(angles[i].value(), angle.value(), angles[least].value())
+      }
+
+      least = at
+    }
+  }
+
+  angles[least]
+}
+
 fn of_squares(rise_squared: i128, run_squared: i128) -> Angle {
   Angle {
     opposite_squared: Integer.from_i128(rise_squared),

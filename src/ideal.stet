@@ -23,5 +23,13 @@ pub spec data Angle { opposite_squared: Int, hypotenuse_squared: Int }
 
 // A smaller angle has a smaller sine.
 pub spec fn Angle.is_below(self, other: Angle) -> Bool {
+  opaque
+
   @opposite_squared * other.hypotenuse_squared < other.opposite_squared * @hypotenuse_squared
+}
+
+pub proof fn below_is_transitive(a: Angle, b: Angle, c: Angle) {
+  require a.hypotenuse_squared > 0, b.hypotenuse_squared > 0, c.hypotenuse_squared > 0
+
+  claim if a.is_below(b) and b.is_below(c) { a.is_below(c) }
 }

@@ -1,0 +1,119 @@
+// How a product stands on one of its faces, and what slope tips it.
+import ./angle { Angle }
+import ./hull { Edge, Face }
+import ./ideal
+import ./space { Plane, Point }
+
+pub type Pose =
+  | stable(Tipping)
+  | balanced(on: List<Edge>)      // The center is over one edge, or the corner where two meet.
+  | unstable(beyond: List<Edge>)  // The center overhangs these edges.
+
+// The gentlest slope that brings the center over an edge, and each edge for which it does.
+pub data Tipping { slope: Angle, edges: List<Edge> }
+
+// The normal of the plane through the edge and the center. The product's weight holds it back from
+// turning over the edge for as long as gravity has a positive dot product with this.
+pub spec fn pivot_normal(edge: Edge, center: Point) -> ideal.Vector {
+  opaque
+
+  start = edge.start.point.value()
+  edge.end.point.value().minus(start).cross(center.value().minus(start))
+}
+
+// On a level belt, this is positive if the center is on the face's side of the edge, and zero if
+// it's right over the edge's line.
+pub spec fn margin(face: Face, edge: Edge, center: Point) -> Int {
+  face.plane.normal.value().dot(pivot_normal(edge, center))
+}
+
+// The angle between the face's normal and the plane through the edge and the center.
+pub spec fn tipping_slope(face: Face, edge: Edge, center: Point) -> ideal.Angle {
+  opaque
+
+  ideal.Angle {
+    opposite_squared: margin(face, edge, center) * margin(face, edge, center),
+    hypotenuse_squared: face.plane.normal.value().length_squared()
+      * pivot_normal(edge, center).length_squared(),
+  }
+}
+
+pub spec fn is_strictly_inside(face: Face, center: Point) -> Bool {
+  every edge in face.edges { margin(face, edge, center) > 0 }
+}
+
+pub fn on(face: Face, center: Point) -> Pose {
+  claim (result is :stable(_)) == is_strictly_inside(face, center)
+  claim (result is :unstable(_)) == any edge in face.edges { margin(face, edge, center) < 0 }
+  claim if result is :balanced(edges) {
+    edges == face.edges.filter(edge => margin(face, edge, center) == 0)
+  }
+
+  claim if result is :stable(tipping) { is_weakest(tipping, face, center) }
+
+  beyond = face.edges.filter(edge => side_of(face, edge, center) < 0)
+  if not beyond.is_empty() { return :unstable(beyond) }
+
+  under = face.edges.filter(edge => side_of(face, edge, center) == 0)
+  if not under.is_empty() { return :balanced(under) }
+
+  :stable(find_weakest(face, center))
+}
+
+// Some edge tips at this slope and none tips sooner. The listed edges are all those that tie.
+pub spec fn is_weakest(tipping: Tipping, face: Face, center: Point) -> Bool {
+  slope = tipping.slope.value()
+  (any edge in face.edges { tipping_slope(face, edge, center) == slope })
+    and (every edge in face.edges { not tipping_slope(face, edge, center).is_below(slope) })
+    and (every edge in tipping.edges { face.edges.has(edge) })
+    and every edge in face.edges {
+      tipping.edges.has(edge) == not slope.is_below(tipping_slope(face, edge, center))
+    }
+}
+
+fn find_weakest(face: Face, center: Point) -> Tipping {
+  claim is_weakest(result, face, center)
+
+  slopes = face.edges.map(edge => slope_over(face, edge, center))
+  prove every at, edge in face.edges { slopes[at].value() == tipping_slope(face, edge, center) }
+
+  slope = angle.smallest(slopes)
+  var edges = List<Edge>()
+  for at, edge in face.edges {
+    invariant every tied in edges {
+      face.edges.has(tied) and not slope.value().is_below(tipping_slope(face, tied, center))
+    }
+
+    invariant every seen in face.edges[..at] {
+      edges.has(seen) or slope.value().is_below(tipping_slope(face, seen, center))
+    }
+
+    if not slope.is_below(slopes[at]) { edges.push(edge) }
+  }
+
+  Tipping { slope, edges }
+}
+
+fn pivot_plane(edge: Edge, center: Point) -> Plane {
+  claim result.normal.value() == pivot_normal(edge, center)
+
+  Plane.through(edge.start.point, edge.end.point, center)
+}
+
+fn side_of(face: Face, edge: Edge, center: Point) -> Int {
+  claim (result < 0) == (margin(face, edge, center) < 0)
+  claim (result == 0) == (margin(face, edge, center) == 0)
+
+  face.plane.normal.dot(pivot_plane(edge, center).normal).sign()
+}
+
+fn slope_over(face: Face, edge: Edge, center: Point) -> Angle {
+  claim result.value() == tipping_slope(face, edge, center)
+
+  (down, pivot) = (face.plane.normal, pivot_plane(edge, center).normal)
+  opposite = down.dot(pivot)
+  Angle {
+    opposite_squared: opposite.mul(opposite),
+    hypotenuse_squared: down.length_squared().mul(pivot.length_squared()),
+  }
+}
