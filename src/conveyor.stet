@@ -1,0 +1,43 @@
+// Belt slopes, and which poses get through them.
+import ./angle { Amount, Angle, Degrees }
+import ./pose { Pose }
+
+// A product may face any way on the belt, so a decline has the same angle as an incline.
+pub data Slope { label: Text, angle: Angle }
+
+pub Slope is Shown {
+  fn text(self) -> Text { @label }
+}
+
+pub Slope is FromText {
+  misfit = "must be degrees under 90 (12.5) or a grade (20%), with at most 9 decimal places"
+
+  fn read(text: Str) -> Slope? {
+    if text.strip_suffix("%") is some(number) {
+      grade = try Amount.read(number)
+      run: Amount = 100
+      return Slope { label: "{shortest(grade)}%", angle: angle.of_gradient(grade.units, run.units) }
+    }
+
+    degrees = try Amount.read(text.trim_suffix("°"))
+    if not -90 < degrees < 90 { return none }
+    Slope { label: "{shortest(degrees)}°", angle: angle.of_degrees(degrees.abs()) }
+  }
+}
+
+fn shortest(amount: Amount) -> Text { amount.text().without_trailing_zeros() }
+
+// At exactly its tipping slope a product balances on an edge, which doesn't count.
+pub fn survives(standing: Pose, slope: Slope) -> Bool {
+  claim result
+    == (standing is :stable(tipping) and slope.angle.value().is_below(tipping.slope.value()))
+
+  standing is :stable(tipping) and slope.angle.is_below(tipping.slope)
+}
+
+// With no slopes nothing has been checked, so nothing is approved.
+pub fn approves(standing: Pose, slopes: [Slope]) -> Bool {
+  claim result == (slopes.size > 0 and every slope in slopes { survives(standing, slope) })
+
+  not slopes.is_empty() and slopes.all(slope => survives(standing, slope))
+}
