@@ -1,6 +1,9 @@
 // Belt slopes, and which poses get through them.
 import ./angle { Amount, Angle, Degrees }
+import ./hull { Face }
+import ./ideal
 import ./pose { Pose }
+import ./space { Point }
 
 // A product may face any way on the belt, so a decline has the same angle as an incline.
 pub data Slope { label: Text, angle: Angle }
@@ -40,4 +43,33 @@ pub fn approves(standing: Pose, slopes: [Slope]) -> Bool {
   claim result == (slopes.size > 0 and every slope in slopes { survives(standing, slope) })
 
   not slopes.is_empty() and slopes.all(slope => survives(standing, slope))
+}
+
+// An approved pose doesn't topple. Let gravity lean from the face's normal in any direction, by as
+// much as any listed slope: the product's weight still holds it back from every edge.
+pub proof fn approved_pose_never_topples(
+  face: Face,
+  center: Point,
+  slopes: [Slope],
+  slope: Slope,
+  gravity: ideal.Vector,
+) {
+  require approves(pose.on(face, center), slopes), slopes.has(slope)
+  require gravity.is_within(slope.angle.value(), face.plane.normal.value())
+
+  claim every edge in face.edges { gravity.dot(pose.pivot_normal(edge, center)) > 0 }
+
+  standing = pose.on(face, center)
+  prove survives(standing, slope)
+  if standing is :stable(tipping) {
+    prove every edge in face.edges { gravity.dot(pose.pivot_normal(edge, center)) > 0 } by {
+      ideal.stays_on_its_side(
+        gravity,
+        face.plane.normal.value(),
+        pose.pivot_normal(edge, center),
+        slope.angle.value(),
+        tipping.slope.value(),
+      )
+    }
+  }
 }

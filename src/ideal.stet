@@ -1,4 +1,5 @@
 // Vectors as a textbook has them, for claims to use. None of this is built into the program.
+part proofs/ideal
 
 pub spec data Vector { x: Int, y: Int, z: Int }
 
@@ -32,4 +33,22 @@ pub proof fn below_is_transitive(a: Angle, b: Angle, c: Angle) {
   require a.hypotenuse_squared > 0, b.hypotenuse_squared > 0, c.hypotenuse_squared > 0
 
   claim if a.is_below(b) and b.is_below(c) { a.is_below(c) }
+}
+
+// Whether the direction is at most `limit` away from the axis.
+pub spec fn Vector.is_within(self, limit: Angle, axis: Vector) -> Bool {
+  tilt = Angle {
+    opposite_squared: @cross(axis).length_squared(),
+    hypotenuse_squared: @length_squared() * axis.length_squared(),
+  }
+
+  @dot(axis) > 0 and not limit.is_below(tilt)
+}
+
+// The angle between this direction and a plane with the given normal.
+pub spec fn Vector.angle_to_plane(self, normal: Vector) -> Angle {
+  Angle {
+    opposite_squared: @dot(normal) * @dot(normal),
+    hypotenuse_squared: @length_squared() * normal.length_squared(),
+  }
 }

@@ -31,11 +31,7 @@ pub spec fn margin(face: Face, edge: Edge, center: Point) -> Int {
 pub spec fn tipping_slope(face: Face, edge: Edge, center: Point) -> ideal.Angle {
   opaque
 
-  ideal.Angle {
-    opposite_squared: margin(face, edge, center) * margin(face, edge, center),
-    hypotenuse_squared: face.plane.normal.value().length_squared()
-      * pivot_normal(edge, center).length_squared(),
-  }
+  face.plane.normal.value().angle_to_plane(pivot_normal(edge, center))
 }
 
 pub spec fn is_strictly_inside(face: Face, center: Point) -> Bool {

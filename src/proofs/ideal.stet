@@ -1,0 +1,70 @@
+part of ideal
+
+// A direction can't get across a plane by leaning from the axis less than the plane does.
+pub proof fn stays_on_its_side(
+  direction: Vector,
+  axis: Vector,
+  normal: Vector,
+  limit: Angle,
+  clearance: Angle,
+) {
+  require limit.hypotenuse_squared > 0, direction.is_within(limit, axis)
+  require axis.dot(normal) > 0, not axis.angle_to_plane(normal).is_below(clearance)
+  require clearance.hypotenuse_squared > 0, limit.is_below(clearance)
+
+  claim direction.dot(normal) > 0
+
+  has_length(direction, axis)
+  has_length(axis, normal)
+  lagrange_identity(direction, axis)
+  gram_determinant(direction, axis, normal)
+
+  (dd, aa, nn) = (direction.length_squared(), axis.length_squared(), normal.length_squared())
+  (da, an, dn) = (direction.dot(axis), axis.dot(normal), direction.dot(normal))
+  tilt = Angle { opposite_squared: dd * aa - da * da, hypotenuse_squared: dd * aa }
+  at_most_then_below(tilt, limit, clearance)
+  at_most_then_below(axis.angle_to_plane(normal), tilt, clearance)
+  prove tilt.is_below(axis.angle_to_plane(normal))
+  third_product_is_positive(dd, aa, nn, da, an, dn)
+}
+
+proof fn has_length(a: Vector, b: Vector) {
+  require a.dot(b) > 0
+
+  claim a.length_squared() > 0 and b.length_squared() > 0
+}
+
+proof fn lagrange_identity(a: Vector, b: Vector) {
+  claim a.cross(b).length_squared() == a.length_squared() * b.length_squared() - a.dot(b) * a.dot(b)
+}
+
+// Each parameter is the dot product of the two vectors that its letters name.
+spec fn gram(aa: Int, bb: Int, cc: Int, ab: Int, bc: Int, ac: Int) -> Int {
+  aa * bb * cc + 2 * ab * bc * ac - aa * bc * bc - bb * ac * ac - cc * ab * ab
+}
+
+proof fn gram_determinant(a: Vector, b: Vector, c: Vector) {
+  claim gram(a.dot(a), b.dot(b), c.dot(c), a.dot(b), b.dot(c), a.dot(c)) >= 0
+
+  // It's the square of the volume that the vectors span.
+  volume = a.cross(b).dot(c)
+  prove gram(a.dot(a), b.dot(b), c.dot(c), a.dot(b), b.dot(c), a.dot(c)) == volume * volume
+  prove volume * volume >= 0
+}
+
+proof fn third_product_is_positive(aa: Int, bb: Int, cc: Int, ab: Int, bc: Int, ac: Int) {
+  require bb > 0, ab > 0, bc > 0, gram(aa, bb, cc, ab, bc, ac) >= 0
+  require (aa * bb - ab * ab) * (bb * cc) < bc * bc * (aa * bb)
+
+  claim ac > 0
+
+  prove (aa * bb - ab * ab) * cc < bc * bc * aa
+  prove bb * ac * ac >= 0
+  prove ab * bc * ac > 0
+}
+
+proof fn at_most_then_below(a: Angle, b: Angle, c: Angle) {
+  require a.hypotenuse_squared > 0, b.hypotenuse_squared > 0, c.hypotenuse_squared > 0
+
+  claim if not b.is_below(a) and b.is_below(c) { a.is_below(c) }
+}
