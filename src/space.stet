@@ -58,6 +58,7 @@ pub fn Plane.through(a: Point, b: Point, c: Point) -> Plane {
 pub fn Plane.height(self, point: Point) -> Integer { @normal.dot(@origin.to(point)) }
 
 pub fn Plane.is_under(self, point: Point) -> Bool { @height(point).sign() > 0 }
+pub fn Plane.is_over(self, point: Point) -> Bool { @height(point).sign() < 0 }
 pub fn Plane.holds(self, point: Point) -> Bool { @height(point).is_zero() }
 
 pub fn are_in_line(a: Point, b: Point, c: Point) -> Bool {

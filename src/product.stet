@@ -1,0 +1,61 @@
+// Reads a product: a line `corner X Y Z` for each corner point, and one line `center X Y Z`.
+import ./hull { Face }
+import ./mesh
+import ./space { Point }
+
+// The center of mass is strictly inside the hull.
+pub type Product { pub readonly faces: List<Face>, pub readonly center: Point }
+  claim every face in @faces { face.plane.is_over(@center) }
+
+pub table LineProblem | message: LogLine {
+  not_a_point         | "expected \"corner X Y Z\" or \"center X Y Z\""
+  bad_coordinate      | "a coordinate must be a whole number that fits in 64 bits"
+  second_center       | "the center has already been given"
+}
+
+pub data BadLine { number: Int, problem: LineProblem }
+
+pub table BadShape  | message: LogLine {
+  no_center         | "the center of mass is missing: add a line \"center X Y Z\""
+  flat              | "a product needs at least four corners that aren't all in one plane"
+  center_outside    | "the center of mass is outside the product"
+  center_on_surface | "the center of mass is on the product's surface, and has to be inside it"
+}
+
+pub fn Product.new(corners: [Point], center: Point) -> Product {
+  faces = hull.build(corners) catch mesh.Flat(_) { fail BadShape.flat }
+  if faces.any(face => face.plane.is_under(center)) { fail BadShape.center_outside }
+  if not faces.all(face => face.plane.is_over(center)) { fail BadShape.center_on_surface }
+  Product { faces, center }
+}
+
+pub fn parse(text: Str) -> Product {
+  var corners = List<Point>(), center: Point? = none
+  for index, line in text.trim_prefix(byte_order_mark).lines() {
+    number = index + 1
+    match parse_line(line) catch problem { fail BadLine { number, problem } } {
+      :blank => {}
+      :corner(point) => corners.push(point)
+      :center(point) if center is none => center = point
+      :center(_) => fail BadLine { number, problem: :second_center }
+    }
+  }
+
+  Product(corners, center else fail BadShape.no_center)
+}
+
+const byte_order_mark = "\u{feff}"
+
+type Line = blank | corner(Point) | center(Point)
+
+fn parse_line(line: Str) -> Line {
+  (content, _comment) = line.cut('#')
+  match content.words().list() {
+    [] => :blank
+    ["corner", x, y, z] => :corner(Point(coordinate(x), coordinate(y), coordinate(z)))
+    ["center", x, y, z] => :center(Point(coordinate(x), coordinate(y), coordinate(z)))
+    else => fail LineProblem.not_a_point
+  }
+}
+
+fn coordinate(word: Str) -> Int { word.to_int() else fail LineProblem.bad_coordinate }

@@ -1,0 +1,42 @@
+const tetrahedron = "corner 0 0 0\ncorner 9 0 0\ncorner 0 9 0\ncorner 0 0 -9\n"
+
+test "comments, blank lines, tabs and a Windows editor's marks are ignored" {
+  product = parse("\u{feff}# A test piece\r\n\r\n  center\t1 +2  -3 # measured\r\n{tetrahedron}")
+  expect product.center == Point(1, 2, -3)
+  expect product.faces
+    == hull.build([Point(0, 0, 0), Point(9, 0, 0), Point(0, 9, 0), Point(0, 0, -9)])
+}
+
+test "a bad line is reported by its number" {
+  expect parse("\n{each("1 2 3", "corner 1 2", "center 1 2 3 4", "edge 1 2 3")}") fails BadLine {
+    number: 2,
+    problem: :not_a_point,
+  }
+
+  expect parse("corner 1 2 {each("1.5", "x", "9223372036854775808")}") fails BadLine {
+    number: 1,
+    problem: :bad_coordinate,
+  }
+
+  expect parse("center 1 1 -1\n{tetrahedron}center 1 1 -1") fails BadLine {
+    number: 6,
+    problem: :second_center,
+  }
+}
+
+test "a product that can't exist is refused" {
+  expect parse(each("", tetrahedron)) fails BadShape.no_center
+  expect parse("center 1 1 0\ncorner 0 0 0\ncorner 9 0 0\ncorner 0 9 0") fails BadShape.flat
+  expect parse("{tetrahedron}center {each("3 3 -4", "10 0 0")}") fails BadShape.center_outside
+  expect parse(
+    "{tetrahedron}center {each("3 3 -3", "4 0 0", "0 0 0")}"
+  ) fails BadShape.center_on_surface
+}
+
+test "damaged input is read or refused, and never panics" (position: u16, new_byte: u8?) {
+  var input = "{tetrahedron}center 1 2 -3 # measured".into_bytes()
+  index = Int(position) % input.size
+  if new_byte is some(byte) { input[index] = byte } else { input.truncate(index) }
+  product = parse(input.utf8_lossy()) catch _ { return }
+  expect product.faces.size == 4
+}
