@@ -19,3 +19,12 @@
 4. The face that a pose falls onto is the one on the other side of its tipping edge.
 5. A pose is approved only if it passes every listed slope.
 6. An approved pose doesn't topple on any listed slope, whichever way it's turned on the belt.
+
+## Other rules
+- A negative slope is a decline, and is judged as the same incline is.
+- With no slopes, the report has no verdict.
+- A point that's inside the hull, or partway along an edge or on a face, keeps its number but isn't
+  listed. A repeated corner goes by its first number.
+- Faces are numbered in order of their lists of corners.
+- A face that a pose falls onto is marked if it's balanced or unstable.
+- A product is refused if it's flat, or if its center is outside the hull or on its surface.
