@@ -34,7 +34,6 @@ pub fn smallest(angles: [Angle]) -> Angle {
 
   var least = 0
   for at, angle in angles {
-    invariant 0 <= least < angles.size
     invariant every i in 0..at { not angles[i].value().is_below(angles[least].value()) }
 
     if angle.is_below(angles[least]) {

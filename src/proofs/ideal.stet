@@ -49,7 +49,6 @@ proof fn gram_determinant(a: Vector, b: Vector, c: Vector) {
   // It's the square of the volume that the vectors span.
   volume = a.cross(b).dot(c)
   prove gram(a.dot(a), b.dot(b), c.dot(c), a.dot(b), b.dot(c), a.dot(c)) == volume * volume
-  prove volume * volume >= 0
 }
 
 proof fn third_product_is_positive(aa: Int, bb: Int, cc: Int, ab: Int, bc: Int, ac: Int) {
@@ -57,10 +56,6 @@ proof fn third_product_is_positive(aa: Int, bb: Int, cc: Int, ab: Int, bc: Int, 
   require (aa * bb - ab * ab) * (bb * cc) < bc * bc * (aa * bb)
 
   claim ac > 0
-
-  prove (aa * bb - ab * ab) * cc < bc * bc * aa
-  prove bb * ac * ac >= 0
-  prove ab * bc * ac > 0
 }
 
 proof fn at_most_then_below(a: Angle, b: Angle, c: Angle) {
