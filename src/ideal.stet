@@ -19,6 +19,32 @@ pub spec fn Vector.cross(self, other: Vector) -> Vector {
 
 pub spec fn Vector.length_squared(self) -> Int { @dot(self) }
 
+pub spec data Plane { origin: Vector, normal: Vector }
+
+// The normal points to the side from which a, b and c are seen to run counterclockwise.
+pub spec fn plane_through(a: Vector, b: Vector, c: Vector) -> Plane {
+  opaque
+
+  Plane { origin: a, normal: b.minus(a).cross(c.minus(a)) }
+}
+
+// The point's distance from the plane, times the normal's length. It's positive on the side that
+// the normal points to.
+pub spec fn Plane.height(self, point: Vector) -> Int {
+  opaque
+
+  @normal.dot(point.minus(@origin))
+}
+
+// Pins down the two definitions above: the plane holds its three points, and its normal is up if
+// they run counterclockwise on the floor.
+pub proof fn plane_holds_its_points(a: Vector, b: Vector, c: Vector) {
+  claim every point in [a, b, c] { plane_through(a, b, c).height(point) == 0 }
+  claim if a.z == 0 and b.z == 0 and c.z == 0 and a.y == b.y and a.x < b.x and c.y > a.y {
+    plane_through(a, b, c).height(Vector { ..a, z: 1 }) > 0
+  }
+}
+
 // An angle from 0° to 90°, as the squares of two sides of a right triangle that has it.
 pub spec data Angle { opposite_squared: Int, hypotenuse_squared: Int }
 

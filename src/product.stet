@@ -5,7 +5,7 @@ import ./space { Point }
 
 // The center of mass is strictly inside the hull.
 pub type Product { pub readonly faces: List<Face>, pub readonly center: Point }
-  claim every face in @faces { face.plane.is_over(@center) }
+  claim every face in @faces { face.plane.value().height(@center.value()) < 0 }
 
 pub table LineProblem | message: LogLine {
   not_a_point         | "expected \"corner X Y Z\" or \"center X Y Z\""

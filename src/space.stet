@@ -48,19 +48,46 @@ pub fn Vector.length_squared(self) -> Integer {
 
 pub data Plane { origin: Point, normal: Vector }
 
+pub spec fn Plane.value(self) -> ideal.Plane {
+  ideal.Plane { origin: @origin.value(), normal: @normal.value() }
+}
+
 // The normal points to the side from which a, b and c are seen to run counterclockwise.
 pub fn Plane.through(a: Point, b: Point, c: Point) -> Plane {
+  claim result.value() == ideal.plane_through(a.value(), b.value(), c.value())
+
   Plane { origin: a, normal: a.to(b).cross(a.to(c)) }
 }
 
 // Returns the point's distance from the plane, times the normal's length. It's positive on the side
 // that the normal points to.
-pub fn Plane.height(self, point: Point) -> Integer { @normal.dot(@origin.to(point)) }
+pub fn Plane.height(self, point: Point) -> Integer {
+  claim result.value() == @value().height(point.value())
 
-pub fn Plane.is_under(self, point: Point) -> Bool { @height(point).sign() > 0 }
-pub fn Plane.is_over(self, point: Point) -> Bool { @height(point).sign() < 0 }
-pub fn Plane.holds(self, point: Point) -> Bool { @height(point).is_zero() }
+  @normal.dot(@origin.to(point))
+}
+
+pub fn Plane.is_under(self, point: Point) -> Bool {
+  claim result == (@value().height(point.value()) > 0)
+
+  @height(point).sign() > 0
+}
+
+pub fn Plane.is_over(self, point: Point) -> Bool {
+  claim result == (@value().height(point.value()) < 0)
+
+  @height(point).sign() < 0
+}
+
+pub fn Plane.holds(self, point: Point) -> Bool {
+  claim result == (@value().height(point.value()) == 0)
+
+  @height(point).is_zero()
+}
 
 pub fn are_in_line(a: Point, b: Point, c: Point) -> Bool {
+  claim result
+    == (b.value().minus(a.value()).cross(c.value().minus(a.value())).length_squared() == 0)
+
   a.to(b).cross(a.to(c)).length_squared().is_zero()
 }

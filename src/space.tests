@@ -1,7 +1,9 @@
 test "a plane's height is positive above it, zero in it and negative below it" {
   floor = Plane.through(Point(0, 0, 0), Point(1, 0, 0), Point(0, 1, 0))
   z = each(-3, 0, 5)
-  expect floor.height(Point(7, -9, z)).to_int() == z
+  point = Point(7, -9, z)
+  expect floor.height(point).to_int() == z
+  expect (floor.is_under(point), floor.holds(point), floor.is_over(point)) == (z > 0, z == 0, z < 0)
 }
 
 test "the farthest points don't overflow" {
