@@ -1,4 +1,6 @@
-import ./shapes { GridPoint, box }
+import big { Integer }
+import random
+import ./shapes { GridPoint, Unit, box }
 
 const box_faces: List<List<Int>> = [
   [1, 2, 6, 5],
@@ -28,10 +30,27 @@ test "a bulge of one unit in a huge face isn't merged away" {
   expect build(box(side, side, side) + [Point(side / 2, side / 2, side + 1)]).size == 9
 }
 
-// The model shares no arithmetic with the code.
-fn volume(a: Point, b: Point, c: Point, d: Point) -> Int {
-  [u, v, w] = [b, c, d].map(p => Point(p.x - a.x, p.y - a.y, p.z - a.z)) else panic("three points")
-  u.x * (v.y * w.z - v.z * w.y) - u.y * (v.x * w.z - v.z * w.x) + u.z * (v.x * w.y - v.y * w.x)
+fn offset(from: Point, to: Point) -> [Integer; 3] {
+  [
+    Integer.from_int(to.x).sub_int(from.x),
+    Integer.from_int(to.y).sub_int(from.y),
+    Integer.from_int(to.z).sub_int(from.z),
+  ]
+}
+
+// Returns each point's side of the plane through a, b and c: 1 if it sees them run
+// counterclockwise, and 0 if it's in the plane. The model shares no geometry with the code.
+fn sides_of(a: Point, b: Point, c: Point, points: [Point]) -> List<Int> {
+  (u, v) = (offset(a, b), offset(a, c))
+  minors = List.filled_by(3, i => {
+    (j, k) = ((i + 1) % 3, (i + 2) % 3)
+    u[j].mul(v[k]).sub(u[k].mul(v[j]))
+  })
+
+  points.map(point => {
+    w = offset(a, point)
+    w[0].mul(minors[0]).add(w[1].mul(minors[1])).add(w[2].mul(minors[2])).sign()
+  })
 }
 
 // Tries every plane through three points, and keeps those with all the points on one side. Each is
@@ -41,7 +60,7 @@ fn supporting_planes(points: [Point]) -> Set<List<Bool>> {
   for i, a in points {
     for j, b in points[..i] {
       for c in points[..j] {
-        sides = points.map(point => volume(a, b, c, point).sign())
+        sides = sides_of(a, b, c, points)
         if sides.has(1) != sides.has(-1) { planes.add(sides.map(side => side == 0)) }
       }
     }
@@ -50,8 +69,7 @@ fn supporting_planes(points: [Point]) -> Set<List<Bool>> {
   planes
 }
 
-test "the faces are those that a search of every plane finds" (grid: List<GridPoint>) {
-  given = grid.map(spot => spot.point())
+fn expect_the_faces_that_a_search_finds(given: [Point]) {
   points = Set.of(given).keys()
   var expected = supporting_planes(points)
   if expected.is_empty() {
@@ -60,20 +78,22 @@ test "the faces are those that a search of every plane finds" (grid: List<GridPo
   }
 
   faces = build(given)
+  expect faces.map(face => face.corner_numbers()).is_sorted()
   for position, face in faces {
     [a, b, c, ..] = face.edges.map(edge => edge.start.point) else panic("a face has three corners")
-    expect points.all(point => volume(a, b, c, point) <= 0)
-    expect points.all(point => face.plane.height(point).sign() == volume(a, b, c, point).sign())
-    expect expected.swap_remove(points.map(point => volume(a, b, c, point) == 0))
+    sides = sides_of(a, b, c, points)
+    expect not sides.has(1)
+    expect points.map(point => face.plane.height(point).sign()) == sides
+    expect expected.swap_remove(sides.map(side => side == 0))
 
+    numbers = face.corner_numbers()
+    expect numbers.first() == numbers.min() and Set.of(numbers).size == numbers.size
     for i, edge in face.edges {
       next = face.edges[(i + 1) % face.edges.size]
-      expect edge.end == next.start and given[edge.start.number - 1] == edge.start.point
+      expect edge.end == next.start and given.find(edge.start.point) == edge.start.number - 1
 
       // The outline turns left at every corner, and the neighbor has the same edge in reverse.
-      expect points.any(
-        point => volume(edge.start.point, edge.end.point, next.end.point, point) < 0
-      )
+      expect sides_of(edge.start.point, edge.end.point, next.end.point, points) == sides
       expect edge.neighbor != position
       expect faces[edge.neighbor].edges.has(Edge {
         start: edge.end,
@@ -84,4 +104,17 @@ test "the faces are those that a search of every plane finds" (grid: List<GridPo
   }
 
   expect expected.is_empty()
+}
+
+test "the faces are those that a search of every plane finds" (grid: List<GridPoint>) {
+  expect_the_faces_that_a_search_finds(grid.map(spot => spot.point()))
+}
+
+test "the search agrees on a measured carton, whose sides are nearly flat" (seed: u64, unit: Unit) {
+  var rng = random.new(seed)
+  expect_the_faces_that_a_search_finds(shapes.measured_carton(edit rng, unit))
+}
+
+test "the search agrees on points that are scattered anywhere" (points: [Point; 9]) {
+  expect_the_faces_that_a_search_finds(points)
 }

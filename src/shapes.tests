@@ -1,4 +1,5 @@
 // Shapes that several modules' tests use.
+import random
 import ./space { Point }
 
 // Bits 0, 1 and 2 of a corner's position say whether it's at the far end of x, y and z.
@@ -11,3 +12,37 @@ pub type GridLine = Int where 0 <= it <= 3
 pub data GridPoint { x: GridLine, y: GridLine, z: GridLine }
 
 pub fn GridPoint.point(self) -> Point { Point(@x, @y, @z) }
+
+// The largest brings coordinates close to the limits of 64 bits.
+pub table Unit | step: Int {
+  coarse       | 10
+  fine         | 1_000_003
+  finer        | 1_000_000_000_039
+  finest       | 700_000_000_000_000_001
+}
+
+// Returns 24 points on a slanted carton around the origin, in no order: its corners, and others on
+// its edges and sides. About half are then off by one, as if they'd been measured.
+pub fn measured_carton(edit rng: random.Rng, unit: Unit) -> List<Point> {
+  var spots = box(4, 4, 4)
+  while spots.size < 24 {
+    spot = Point(rng.below(5), rng.below(5), rng.below(5))
+    if [spot.x, spot.y, spot.z].any(along => along % 4 == 0) { spots.push(spot) }
+  }
+
+  rng.shuffle(edit spots)
+  var points = List<Point>()
+  for spot in spots {
+    (x, y, z) = (spot.x - 2, spot.y - 2, spot.z - 2)
+    error = rng.below(2)
+    points.push(
+      Point(
+        unit.step * (3 * x + y - z) + error * (rng.below(3) - 1),
+        unit.step * (4 * y + 2 * z) + error * (rng.below(3) - 1),
+        unit.step * (5 * z - x) + error * (rng.below(3) - 1),
+      )
+    )
+  }
+
+  points
+}
