@@ -43,7 +43,11 @@ fn Mesh.remove(edit self, triangle: Triangle) {
 // If a point is repeated, the mesh uses only its first position.
 pub fn wrap(points: [Point]) -> Mesh {
   var builder = Builder { points, mesh: Mesh { by_edge: Map() }, outside: Map() }
-  builder.add(tetrahedron(points), first_positions(points))
+  candidates = first_positions(points)
+  for triangle in tetrahedron(points) {
+    builder.add(triangle, triangle.plane(points).positions_above(points, candidates))
+  }
+
   while builder.next_outside() is some((triangle, apex)) { builder.stretch(triangle, apex) }
   builder.mesh
 }
@@ -75,24 +79,24 @@ fn tetrahedron(points: [Point]) -> [Triangle; 4] {
 type Builder {
   points: [Point],
   mesh: Mesh,
-  // Each point that's still outside the mesh is listed under one triangle that it's above.
+  // All the points that are above each triangle, in order. A triangle with none is left out.
   outside: Map<Triangle, List<Size>>,
   // The triangles that are yet to be looked at. Some may have been removed since.
   pending: Deque<Triangle> = Deque(),
 }
 
-// Adds the triangles, and hands each candidate to one that it's above. The rest are now enclosed.
-fn Builder.add(edit self, triangles: [Triangle], candidates: [Size]) {
-  for triangle in triangles {
-    @mesh.add(triangle)
-    @pending.push_back(triangle)
-  }
+fn Builder.above(self, triangle: Triangle) -> [Size] { @outside.get(triangle) else [] }
 
-  planes = triangles.map(triangle => triangle.plane(@points))
-  for candidate in candidates {
-    below = planes.find_where(plane => plane.is_under(@points[candidate])) else continue
-    @outside.get_or_insert(triangles[below], []).push(candidate)
-  }
+fn Builder.add(edit self, triangle: Triangle, take above: List<Size>) {
+  @mesh.add(triangle)
+  if above.is_empty() { return }
+  @outside[triangle] = above
+  @pending.push_back(triangle)
+}
+
+fn Builder.remove(edit self, triangle: Triangle) {
+  @mesh.remove(triangle)
+  _ = @outside.swap_remove(triangle)
 }
 
 // Returns a triangle that has points above it, and the highest of those.
@@ -115,25 +119,51 @@ fn Builder.next_outside(edit self) -> (Triangle, Size)? {
 // Replaces all the triangles that the apex is above, of which `first` is one, with a cone from
 // their rim to the apex.
 fn Builder.stretch(edit self, first: Triangle, apex: Size) {
-  var covered = Set.of([first]), to_visit: List<Triangle> = [first], cone = List<Triangle>()
+  var covered = Set.of([first]), to_visit: List<Triangle> = [first]
+  var cone = List<(Triangle, List<Size>)>()
   while to_visit.pop() is some(triangle) {
     for edge in triangle.edges() {
       neighbor = @mesh.across(edge)
       if covered.has(neighbor) { continue }
-      if neighbor.plane(@points).is_under(@points[apex]) {
+      if @above(neighbor).has(apex) {
         covered.add(neighbor)
         to_visit.push(neighbor)
       } else {
-        cone.push(Triangle { a: edge.start, b: edge.end, c: apex })
+        cone.push(@raise(edge, triangle, neighbor, apex))
       }
     }
   }
 
-  var candidates = List<Size>()
-  for triangle in covered {
-    @mesh.remove(triangle)
-    if @outside.swap_remove(triangle) is some(above) { candidates.extend(above) }
+  for triangle in covered { @remove(triangle) }
+  for (triangle, above) in take cone { @add(triangle, above) }
+}
+
+// Returns the triangle from an edge of the rim to the apex, and the points above it. It lies
+// between the planes of the two that met at that edge, so those points were above one of them.
+fn Builder.raise(
+  self,
+  edge: Edge,
+  covered: Triangle,
+  kept: Triangle,
+  apex: Size,
+) -> (Triangle, List<Size>) {
+  raised = Triangle { a: edge.start, b: edge.end, c: apex }
+  var candidates = merged(@above(covered), @above(kept))
+  candidates.retain(at => at != apex)
+  (raised, raised.plane(@points).positions_above(@points, candidates))
+}
+
+// Merges two lists that are in order, and keeps just one of a position that's in both.
+fn merged(left: [Size], right: [Size]) -> List<Size> {
+  var both = List<Size>(), i = 0, j = 0
+  while i < left.size and j < right.size {
+    least = min(left[i], right[j])
+    both.push(least)
+    if left[i] == least { i += 1 }
+    if right[j] == least { j += 1 }
   }
 
-  @add(cone, candidates)
+  both.extend(left[i..])
+  both.extend(right[j..])
+  both
 }

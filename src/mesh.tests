@@ -22,3 +22,8 @@ test "the mesh is closed, and no point is outside it" (grid: List<GridPoint>) {
     }
   }
 }
+
+test merged {
+  [1, 4, 5], [2, 4, 7, 8] => [1, 2, 4, 5, 7, 8]
+  [3], []                 => [3]
+}
