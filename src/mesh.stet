@@ -1,5 +1,6 @@
 // Wraps points in a convex surface of triangles, by the Quickhull method: start with a tetrahedron,
 // and stretch it over the farthest outside point until none is left outside.
+import ./sieve
 import ./space { Plane, Point }
 
 // The points all lie in one plane, so they don't enclose anything.
@@ -45,7 +46,7 @@ pub fn wrap(points: [Point]) -> Mesh {
   var builder = Builder { points, mesh: Mesh { by_edge: Map() }, outside: Map() }
   candidates = first_positions(points)
   for triangle in tetrahedron(points) {
-    builder.add(triangle, triangle.plane(points).positions_above(points, candidates))
+    builder.add(triangle, sieve.above(triangle.plane(points), points, candidates))
   }
 
   while builder.next_outside() is some((triangle, apex)) { builder.stretch(triangle, apex) }
@@ -150,7 +151,7 @@ fn Builder.raise(
   raised = Triangle { a: edge.start, b: edge.end, c: apex }
   var candidates = merged(@above(covered), @above(kept))
   candidates.retain(at => at != apex)
-  (raised, raised.plane(@points).positions_above(@points, candidates))
+  (raised, sieve.above(raised.plane(@points), @points, candidates))
 }
 
 // Merges two lists that are in order, and keeps just one of a position that's in both.

@@ -85,47 +85,6 @@ pub fn Plane.holds(self, point: Point) -> Bool {
   @height(point).is_zero()
 }
 
-// Returns the candidates whose points are above the plane. This is the hull's inner loop, so it
-// only turns to big integers for a point that's too close to call without them.
-pub fn Plane.positions_above(self, points: [Point], candidates: [Size]) -> List<Size> {
-  if candidates.is_empty() { return [] }
-  normal = @normal.rough()
-  candidates.filter(at => normal.points_toward(@origin, points[at]) else @is_under(points[at]))
-}
-
-// A vector that has been divided by `1 << shift`, and rounded down.
-type RoughVector { x: RoughPart, y: RoughPart, z: RoughPart, shift: Size }
-type RoughPart = Int where -(1 << rough_bits) <= it <= 1 << rough_bits
-
-// This leaves room in 128 bits for a dot product with the way from any point to another.
-const rough_bits = 60
-
-fn Vector.rough(self) -> RoughVector {
-  longest =
-    max(@x.magnitude.bit_length(), max(@y.magnitude.bit_length(), @z.magnitude.bit_length()))
-  shift = max(longest - rough_bits, 0)
-  RoughVector {
-    x: rough_part(@x, shift),
-    y: rough_part(@y, shift),
-    z: rough_part(@z, shift),
-    shift,
-  }
-}
-
-fn rough_part(part: Integer, shift: Size) -> RoughPart {
-  part.shr(shift).to_int() else panic("the shift leaves 60 bits at most")
-}
-
-// Returns whether the exact vector's dot product with the way from `start` to `end` is positive, or
-// none if what was rounded off could decide that.
-fn RoughVector.points_toward(self, start: Point, end: Point) -> Bool? {
-  (x, y, z) = (i128(end.x) - start.x, i128(end.y) - start.y, i128(end.z) - start.z)
-  estimate = x * @x + y * @y + z * @z
-  if estimate > max(-x, 0) + max(-y, 0) + max(-z, 0) { return true }
-  if estimate + max(x, 0) + max(y, 0) + max(z, 0) <= 0 { return false }
-  none
-}
-
 pub fn are_in_line(a: Point, b: Point, c: Point) -> Bool {
   claim result
     == (b.value().minus(a.value()).cross(c.value().minus(a.value())).length_squared() == 0)
