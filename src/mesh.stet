@@ -1,5 +1,8 @@
 // Wraps points in a convex surface of triangles, by the Quickhull method: start with a tetrahedron,
 // and stretch it over the farthest outside point until none is left outside.
+part proofs/mesh
+
+import ./ideal
 import ./sieve
 import ./space { Plane, Point }
 
@@ -14,8 +17,32 @@ pub fn Triangle.edges(self) -> [Edge; 3] {
   [Edge { start: @a, end: @b }, Edge { start: @b, end: @c }, Edge { start: @c, end: @a }]
 }
 
+pub spec fn Triangle.has(self, edge: Edge) -> Bool {
+  (edge.start == @a and edge.end == @b)
+    or (edge.start == @b and edge.end == @c)
+    or (edge.start == @c and edge.end == @a)
+}
+
+// A claim needs a value for every position, even one that the code would panic at.
+pub spec fn point_at(points: [Point], at: Int) -> ideal.Vector {
+  if 0 <= at < points.size { points[at].value() } else { ideal.Vector { x: 0, y: 0, z: 0 } }
+}
+
+pub spec fn Triangle.ideal_plane(self, points: [Point]) -> ideal.Plane {
+  ideal.plane_through(point_at(points, @a), point_at(points, @b), point_at(points, @c))
+}
+
 pub fn Triangle.plane(self, points: [Point]) -> Plane {
+  claim result.value() == @ideal_plane(points)
+
   Plane.through(points[@a], points[@b], points[@c])
+}
+
+// No point sticks out past the plane.
+pub spec fn encloses(plane: ideal.Plane, points: [Point]) -> Bool {
+  opaque
+
+  every point in points { plane.height(point.value()) <= 0 }
 }
 
 // Returns the corner that isn't on the edge.
@@ -26,27 +53,59 @@ pub fn Edge.reversed(self) -> Edge { Edge { start: @end, end: @start } }
 
 // A closed convex surface. A flat side may be cut into many triangles.
 pub type Mesh { by_edge: Map<Edge, Triangle> }
+  claim every edge, triangle in @by_edge { triangle.has(edge) }
 
-pub fn Mesh.triangles(self) -> List<Triangle> { Set.of(@by_edge.values()).keys() }
+pub spec fn Mesh.has(self, triangle: Triangle) -> Bool {
+  opaque
+
+  any _, each_one in @by_edge { each_one == triangle }
+}
+
+pub fn Mesh.triangles(self) -> List<Triangle> {
+  claim every triangle in result { @has(triangle) }
+
+  Set.of(@by_edge.values()).keys()
+}
 
 pub fn Mesh.across(self, edge: Edge) -> Triangle {
+  claim @has(result) and result.has(edge.reversed())
+
   @by_edge.get(edge.reversed()) else panic("a closed surface has a triangle across every edge")
 }
 
 fn Mesh.add(edit self, triangle: Triangle) {
+  claim every other: Triangle {
+    if @has(other) { other == triangle or (old self).has(other) }
+  }
+
   for edge in triangle.edges() { @by_edge[edge] = triangle }
 }
 
 fn Mesh.remove(edit self, triangle: Triangle) {
+  claim every other: Triangle {
+    if @has(other) { other != triangle and (old self).has(other) }
+  }
+
   for edge in triangle.edges() { _ = @by_edge.swap_remove(edge) }
 }
 
 // If a point is repeated, the mesh uses only its first position.
 pub fn wrap(points: [Point]) -> Mesh {
-  var builder = Builder { points, mesh: Mesh { by_edge: Map() }, outside: Map() }
-  candidates = first_positions(points)
+  claim if succeeds {
+    every triangle: Triangle {
+      if result.has(triangle) { encloses(triangle.ideal_plane(points), points) }
+    }
+  }
+
+  var builder = Builder {
+    points,
+    distinct: first_positions(points),
+    mesh: Mesh { by_edge: Map() },
+    outside: Map(),
+  }
+
   for triangle in tetrahedron(points) {
-    builder.add(triangle, sieve.above(triangle.plane(points), points, candidates))
+    builder.add(triangle, sieve.above(triangle.plane(points), points, builder.distinct))
   }
 
   while builder.next_outside() is some((triangle, apex)) { builder.stretch(triangle, apex) }
@@ -54,8 +113,18 @@ pub fn wrap(points: [Point]) -> Mesh {
 }
 
 fn first_positions(points: [Point]) -> List<Size> {
+  claim every point in points {
+    any at in result { point_at(points, at) == point.value() }
+  }
+
   var positions = Map<Point, Size>()
-  for position, point in points { _ = positions.get_or_insert(point, position) }
+  for position, point in points {
+    invariant every seen, at in positions { point_at(points, at) == seen.value() }
+    invariant every seen in points[..position] { positions.has(seen) }
+
+    if not positions.has(point) { positions[point] = position }
+  }
+
   positions.values()
 }
 
@@ -79,16 +148,48 @@ fn tetrahedron(points: [Point]) -> [Triangle; 4] {
 
 type Builder {
   points: [Point],
+  distinct: List<Size>,  // The first position of each point.
   mesh: Mesh,
   // All the points that are above each triangle, in order. A triangle with none is left out.
   outside: Map<Triangle, List<Size>>,
   // The triangles that are yet to be looked at. Some may have been removed since.
   pending: Deque<Triangle> = Deque(),
 }
+  claim every triangle, above in @outside { are_all_above(above, triangle, @points, @distinct) }
+  claim every triangle: Triangle {
+    if @mesh.has(triangle) and not @outside.has(triangle) {
+      are_all_above([], triangle, @points, @distinct)
+    }
+  }
+  claim every triangle, _ in @outside { @pending.items().has(triangle) }
 
-fn Builder.above(self, triangle: Triangle) -> [Size] { @outside.get(triangle) else [] }
+// `listed` has just those of the positions whose points are above the triangle.
+spec fn are_all_above(
+  listed: [Size],
+  triangle: Triangle,
+  points: [Point],
+  positions: [Size],
+) -> Bool {
+  opaque
+
+  (every at in listed { positions.has(at) }) and every at in positions {
+    listed.has(at) == (triangle.ideal_plane(points).height(point_at(points, at)) > 0)
+  }
+}
+
+spec fn Builder.knows(self, triangle: Triangle) -> Bool {
+  @mesh.has(triangle) or @outside.has(triangle)
+}
+
+fn Builder.above(self, triangle: Triangle) -> [Size] {
+  claim if @knows(triangle) { are_all_above(result, triangle, @points, @distinct) }
+
+  @outside.get(triangle) else []
+}
 
 fn Builder.add(edit self, triangle: Triangle, take above: List<Size>) {
+  proved require are_all_above(above, triangle, @points, @distinct)
+
   @mesh.add(triangle)
   if above.is_empty() { return }
   @outside[triangle] = above
@@ -102,28 +203,48 @@ fn Builder.remove(edit self, triangle: Triangle) {
 
 // Returns a triangle that has points above it, and the highest of those.
 fn Builder.next_outside(edit self) -> (Triangle, Size)? {
+  claim if result is none { @outside.is_empty() }
+  claim if result is some((triangle, apex)) {
+    @outside.get(triangle) is some(above) and above.has(apex)
+  }
+
   loop {
-    triangle = try @pending.pop_front()
-    above = @outside.get(triangle) else continue
-    plane = triangle.plane(@points)
-    var highest = above[0]
-    for candidate in above[1..] {
-      if plane.normal.dot(@points[highest].to(@points[candidate])).sign() > 0 {
-        highest = candidate
-      }
+    triangle = try @pending.first()
+    if @outside.get(triangle) is some(above) {
+      return (triangle, highest(triangle.plane(@points), @points, above))
     }
 
-    return (triangle, highest)
+    _ = @pending.pop_front()
   }
+}
+
+// Of several that tie, this returns the first.
+fn highest(plane: Plane, points: [Point], candidates: [Size]) -> Size {
+  claim candidates.has(result)
+
+  var best = candidates[0]
+  for candidate in candidates[1..] {
+    if plane.normal.dot(points[best].to(points[candidate])).sign() > 0 { best = candidate }
+  }
+
+  best
 }
 
 // Replaces all the triangles that the apex is above, of which `first` is one, with a cone from
 // their rim to the apex.
 fn Builder.stretch(edit self, first: Triangle, apex: Size) {
+  proved require @knows(first) and @above(first).has(apex)
+
   var covered = Set.of([first]), to_visit: List<Triangle> = [first]
   var cone = List<(Triangle, List<Size>)>()
   while to_visit.pop() is some(triangle) {
+    invariant every next in to_visit { @knows(next) and @above(next).has(apex) }
+    invariant every raised in cone { are_all_above(raised.1, raised.0, @points, @distinct) }
+
     for edge in triangle.edges() {
+      invariant every next in to_visit { @knows(next) and @above(next).has(apex) }
+      invariant every raised in cone { are_all_above(raised.1, raised.0, @points, @distinct) }
+
       neighbor = @mesh.across(edge)
       if covered.has(neighbor) { continue }
       if @above(neighbor).has(apex) {
@@ -148,16 +269,35 @@ fn Builder.raise(
   kept: Triangle,
   apex: Size,
 ) -> (Triangle, List<Size>) {
+  proved require @knows(covered) and covered.has(edge) and @above(covered).has(apex)
+  proved require @knows(kept) and kept.has(edge.reversed()) and not @above(kept).has(apex)
+
+  claim are_all_above(result.1, result.0, @points, @distinct)
+
+  if not covered.plane(@points).is_over(@points[kept.opposite(edge)]) {
+    panic("a convex surface bends inward at the rim")
+  }
+
   raised = Triangle { a: edge.start, b: edge.end, c: apex }
   var candidates = merged(@above(covered), @above(kept))
   candidates.retain(at => at != apex)
+  prove every at in @distinct {
+    if raised.ideal_plane(@points).height(point_at(@points, at)) > 0 { candidates.has(at) }
+  } by {
+    raised_lies_between(@points, edge, covered, kept, raised, at)
+  }
+
   (raised, sieve.above(raised.plane(@points), @points, candidates))
 }
 
 // Merges two lists that are in order, and keeps just one of a position that's in both.
 fn merged(left: [Size], right: [Size]) -> List<Size> {
+  claim every at: Size { result.has(at) == (left.has(at) or right.has(at)) }
+
   var both = List<Size>(), i = 0, j = 0
   while i < left.size and j < right.size {
+    invariant every at: Size { both.has(at) == (left[..i].has(at) or right[..j].has(at)) }
+
     least = min(left[i], right[j])
     both.push(least)
     if left[i] == least { i += 1 }

@@ -63,3 +63,32 @@ proof fn at_most_then_below(a: Angle, b: Angle, c: Angle) {
 
   claim if not b.is_below(a) and b.is_below(c) { a.is_below(c) }
 }
+
+pub proof fn plane_ignores_rotation(a: Vector, b: Vector, c: Vector, point: Vector) {
+  claim plane_through(a, b, c).height(point) == plane_through(b, c, a).height(point)
+}
+
+// Of three planes through the line from a to b, each is a sum of multiples of the other two.
+pub proof fn planes_on_one_edge(
+  a: Vector,
+  b: Vector,
+  near: Vector,
+  far: Vector,
+  apex: Vector,
+  point: Vector,
+) {
+  claim plane_through(a, b, near).height(far) * plane_through(a, b, apex).height(point)
+    == plane_through(a, b, near).height(point) * plane_through(b, a, far).height(apex)
+      - plane_through(a, b, near).height(apex) * plane_through(b, a, far).height(point)
+
+  prove every seen in [apex, point] {
+    plane_through(b, a, far).height(seen) == -plane_through(a, b, far).height(seen)
+  }
+
+  plucker_identity(b.minus(a), near.minus(a), far.minus(a), apex.minus(a), point.minus(a))
+}
+
+proof fn plucker_identity(u: Vector, a: Vector, b: Vector, c: Vector, d: Vector) {
+  claim u.cross(a).dot(b) * u.cross(c).dot(d)
+    == u.cross(a).dot(c) * u.cross(b).dot(d) - u.cross(a).dot(d) * u.cross(b).dot(c)
+}
