@@ -50,17 +50,93 @@ pub spec fn Edge.is_shared(self, faces: [Face]) -> Bool {
     and any other in faces[@neighbor].edges { other.start == @end and other.end == @start }
 }
 
-// Returns the faces in order of their corners' numbers, so that how the mesh was cut doesn't show.
-pub fn build(points: [Point]) -> List<Face> {
-  claim if succeeds {
-    every face in result { face.touches_outside_of(points) and face.is_closed() }
-  }
+// At the end of the edge, the outline turns left as seen from outside, and leaves the plane of the
+// edge's neighbor. So that corner isn't partway along an edge, and the edge doesn't cut a flat side
+// in two.
+pub spec fn Face.is_sharp_at(self, at: Size, faces: [Face]) -> Bool {
+  opaque
 
-  claim if succeeds {
-    every face in result {
-      every edge in face.edges { edge.is_shared(result) }
+  if at >= @edges.size { return false }
+  (edge, next) = (@edges[at], @edge_after(at).end.point.value())
+  @leftness(edge, next) > 0
+    and edge.neighbor < faces.size
+    and faces[edge.neighbor].plane.value().height(next) < 0
+}
+
+pub spec fn Face.is_sharp(self, faces: [Face]) -> Bool {
+  @edges.size > 0 and every at in 0..@edges.size { @is_sharp_at(at, faces) }
+}
+
+// This is positive if the point is left of the edge as seen from outside, and 0 if it's on its
+// line.
+pub spec fn Face.leftness(self, edge: Edge, point: ideal.Vector) -> Int {
+  @plane.normal.value()
+    .dot(ideal.plane_through(edge.start.point.value(), edge.end.point.value(), point).normal)
+}
+
+// No edge is listed twice in the same direction, by one face or by two.
+pub spec fn has_no_repeated_edge(faces: [Face]) -> Bool {
+  opaque
+
+  every f, face in faces {
+    every g, other in faces {
+      every i, edge in face.edges {
+        every j, twin in other.edges {
+          if edge.start.number == twin.start.number and edge.end.number == twin.end.number {
+            f == g and i == j
+          }
+        }
+      }
     }
   }
+}
+
+pub spec fn is_hull_of(faces: [Face], points: [Point]) -> Bool {
+  faces.size >= 4 and has_no_repeated_edge(faces) and every face in faces {
+    face.touches_outside_of(points)
+      and face.is_closed()
+      and face.is_sharp(faces)
+      and every edge in face.edges { edge.is_shared(faces) }
+  }
+}
+
+// An outline runs counterclockwise around all that the product would stand on: no point in a face's
+// plane is beyond one of its edges. So an edge that the product tips over is really there.
+pub proof fn outline_encloses_its_side(
+  faces: [Face],
+  points: [Point],
+  face: Face,
+  at: Size,
+  point: Point,
+) {
+  require is_hull_of(faces, points), faces.has(face), at < face.edges.size
+  require points.has(point), face.plane.value().height(point.value()) == 0
+
+  claim face.leftness(face.edges[at], point.value()) >= 0
+
+  edge = face.edges[at]
+  next = face.edge_after(at).end.point
+  prove edge.is_shared(faces)
+  neighbor = faces[edge.neighbor]
+  prove face.touches_outside_of(points) and face.is_closed() and face.is_sharp_at(at, faces)
+  prove neighbor.touches_outside_of(points) and neighbor.is_closed()
+  ends_are_in_plane(face, points)
+  ends_are_in_plane(neighbor, points)
+  prove neighbor.plane.value().height(point.value()) <= 0
+  prove face.plane.value().height(next.value()) == 0
+  ideal.inner_side_is_left(
+    face.plane.value(),
+    neighbor.plane.value(),
+    edge.start.point.value(),
+    edge.end.point.value(),
+    next.value(),
+    point.value(),
+  )
+}
+
+// Returns the faces in order of their corners' numbers, so that how the mesh was cut doesn't show.
+pub fn build(points: [Point]) -> List<Face> {
+  claim if succeeds { is_hull_of(result, points) }
 
   surface = mesh.wrap(points)
   var sides = List<Side>(), merged = Set<Triangle>()
@@ -73,7 +149,41 @@ pub fn build(points: [Point]) -> List<Face> {
   }
 
   sides.sort_by(side => side.corners[..])
-  link_faces(sides, points)
+  faces = link_faces(sides, points)
+  if not is_sharp_solid(faces) { panic("a hull is a solid with sharp edges and corners") }
+  faces
+}
+
+// This follows from how the mesh is built, but that isn't proved, so it's checked.
+fn is_sharp_solid(faces: [Face]) -> Bool {
+  claim result == (faces.size >= 4 and every face in faces { face.is_sharp(faces) })
+
+  faces.size >= 4 and faces.all(face => face.has_sharp_outline(faces))
+}
+
+fn Face.has_sharp_outline(self, faces: [Face]) -> Bool {
+  claim result == @is_sharp(faces)
+
+  for at in 0..@edges.size {
+    invariant every i in 0..at { @is_sharp_at(i, faces) }
+
+    if not @has_sharp_turn(at, faces) { return false }
+  }
+
+  not @edges.is_empty()
+}
+
+fn Face.has_sharp_turn(self, at: Size, faces: [Face]) -> Bool {
+  claim result == @is_sharp_at(at, faces)
+
+  edge = @edges[at]
+  next = @edges[position_after(at, @edges.size)].end.point
+  turn = Plane.through(edge.start.point, edge.end.point, next)
+  @plane.normal.dot(turn.normal).sign() > 0 and faces[edge.neighbor].plane.is_over(next)
+}
+
+fn position_after(at: Size, size: Size) -> Size {
+  if at + 1 < size { at + 1 } else { 0 }
 }
 
 // A flat side of the mesh: one of its triangles, and the positions of its corners.
@@ -144,7 +254,7 @@ fn outline(rim: Map<Size, Size>, points: [Point]) -> List<Size> {
 }
 
 fn Side.edge(self, at: Size) -> mesh.Edge {
-  mesh.Edge { start: @corners[at], end: @corners[if at + 1 < @corners.size { at + 1 } else { 0 }] }
+  mesh.Edge { start: @corners[at], end: @corners[position_after(at, @corners.size)] }
 }
 
 fn corner_at(points: [Point], position: Size) -> Corner {
@@ -154,6 +264,7 @@ fn corner_at(points: [Point], position: Size) -> Corner {
 fn link_faces(sides: [Side], points: [Point]) -> List<Face> {
   proved require every side in sides { side.is_sound(points) }
 
+  claim has_no_repeated_edge(result)
   claim every face in result { face.touches_outside_of(points) and face.is_closed() }
   claim every face in result {
     every edge in face.edges { edge.is_shared(result) }
@@ -178,6 +289,8 @@ fn link_faces(sides: [Side], points: [Point]) -> List<Face> {
     edges_are_shared(faces, sides, points, owners, at)
   }
 
+  proof edges_are_unique(faces, sides, points, owners)
+
   faces
 }
 
@@ -186,14 +299,19 @@ data Owner { side: Size, at: Size }
 
 fn edge_owners(sides: [Side]) -> Map<mesh.Edge, Owner> {
   claim are_owners(result, sides)
+  claim every position, side in sides { side.is_listed(position, side.corners.size, result) }
 
   var owners = Map<mesh.Edge, Owner>()
   for position, side in sides {
     invariant are_owners(owners, sides)
+    invariant every i in 0..position { sides[i].is_listed(i, sides[i].corners.size, owners) }
 
     for at in 0..side.corners.size {
       invariant are_owners(owners, sides)
+      invariant every i in 0..position { sides[i].is_listed(i, sides[i].corners.size, owners) }
+      invariant side.is_listed(position, at, owners)
 
+      if owners.has(side.edge(at)) { panic("only one face is on the left of an edge") }
       owners[side.edge(at)] = Owner { side: position, at }
     }
   }

@@ -118,3 +118,23 @@ test "the search agrees on a measured carton, whose sides are nearly flat" (seed
 test "the search agrees on points that are scattered anywhere" (points: [Point; 9]) {
   expect_the_faces_that_a_search_finds(points)
 }
+
+test "the check refuses a face that's inside out, cut in two or has a needless corner" {
+  corners = box(2, 2, 2)
+  good = build(corners)
+  expect is_sharp_solid(good) and not is_sharp_solid([])
+
+  var inside_out = copy good
+  inside_out[0].plane = Plane.through(corners[0], corners[5], corners[1])
+  expect not inside_out[0].has_sharp_outline(inside_out)
+
+  var cut_in_two = copy good
+  cut_in_two[0].edges[2].neighbor = 0
+  expect not is_sharp_solid(cut_in_two)
+
+  var needless = copy good
+  (first, middle) = (good[0].edges[0], Corner { number: 9, point: Point(1, 0, 0) })
+  needless[0].edges[0].end = middle
+  needless[0].edges.insert(1, Edge { ..first, start: middle })
+  expect not is_sharp_solid(needless)
+}

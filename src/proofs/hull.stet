@@ -73,3 +73,31 @@ proof fn edges_are_shared(
     }
   }
 }
+
+// The side's first `count` edges are listed as its own.
+spec fn Side.is_listed(self, position: Size, count: Size, owners: Map<mesh.Edge, Owner>) -> Bool {
+  count <= @corners.size
+    and every at in 0..count { owners.get(@edge(at)) == Owner { side: position, at } }
+}
+
+proof fn edges_are_unique(
+  faces: [Face],
+  sides: [Side],
+  points: [Point],
+  owners: Map<mesh.Edge, Owner>,
+) {
+  require faces.size == sides.size
+  require every at, side in sides { side.is_listed(at, side.corners.size, owners) }
+  require every at, face in faces { face.is_made_from(sides[at], points, owners) }
+
+  claim has_no_repeated_edge(faces)
+}
+
+proof fn ends_are_in_plane(face: Face, points: [Point]) {
+  require face.touches_outside_of(points), face.is_closed()
+
+  claim every edge in face.edges {
+    face.plane.value().height(edge.start.point.value()) == 0
+      and face.plane.value().height(edge.end.point.value()) == 0
+  }
+}

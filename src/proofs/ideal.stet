@@ -92,3 +92,34 @@ proof fn plucker_identity(u: Vector, a: Vector, b: Vector, c: Vector, d: Vector)
   claim u.cross(a).dot(b) * u.cross(c).dot(d)
     == u.cross(a).dot(c) * u.cross(b).dot(d) - u.cross(a).dot(d) * u.cross(b).dot(c)
 }
+
+// Two planes meet along the line from a to b. If one point of `top` that's below `side` is left of
+// that line, then none that's below or in `side` is right of it.
+pub proof fn inner_side_is_left(
+  top: Plane,
+  side: Plane,
+  a: Vector,
+  b: Vector,
+  known: Vector,
+  point: Vector,
+) {
+  require top.height(a) == 0, top.height(b) == 0, top.height(known) == 0, top.height(point) == 0
+  require side.height(a) == 0, side.height(b) == 0, side.height(known) < 0, side.height(point) <= 0
+  require top.normal.dot(plane_through(a, b, known).normal) > 0
+
+  claim top.normal.dot(plane_through(a, b, point).normal) >= 0
+
+  (n, m) = (top.normal, side.normal)
+  (u, w, q) = (b.minus(a), known.minus(a), point.minus(a))
+  prove n.dot(u) == 0 and n.dot(w) == 0 and n.dot(q) == 0
+  prove m.dot(u) == 0 and m.dot(w) < 0 and m.dot(q) <= 0
+  prove n.dot(u.cross(w)) > 0
+  cramers_rule(n, m, u, w, q)
+  prove n.dot(u.cross(q)) * m.dot(w) == n.dot(u.cross(w)) * m.dot(q)
+  prove n.dot(u.cross(q)) >= 0
+}
+
+proof fn cramers_rule(n: Vector, m: Vector, u: Vector, w: Vector, q: Vector) {
+  claim n.dot(u.cross(q)) * m.dot(w) - n.dot(u.cross(w)) * m.dot(q) - n.dot(w.cross(q)) * m.dot(u)
+    == m.dot(u.cross(q)) * n.dot(w) - m.dot(u.cross(w)) * n.dot(q) - m.dot(w.cross(q)) * n.dot(u)
+}
