@@ -23,6 +23,21 @@ pub table BadShape  | message: LogLine {
 }
 
 pub fn Product.new(corners: [Point], center: Point) -> Product {
+  claim if succeeds {
+    hull.is_hull_of(result.faces, corners) and result.center == center
+  }
+
+  // A product that isn't flat is refused only for where its center is.
+  claim if hull.build(corners) returns faces {
+    if any face in faces { face.plane.value().height(center.value()) > 0 } {
+      fails BadShape.center_outside
+    } else if any face in faces { face.plane.value().height(center.value()) == 0 } {
+      fails BadShape.center_on_surface
+    } else {
+      succeeds
+    }
+  }
+
   faces = hull.build(corners) catch mesh.Flat(_) { fail BadShape.flat }
   if faces.any(face => face.plane.is_under(center)) { fail BadShape.center_outside }
   if not faces.all(face => face.plane.is_over(center)) { fail BadShape.center_on_surface }

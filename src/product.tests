@@ -1,3 +1,5 @@
+import ./shapes { box }
+
 const tetrahedron = "corner 0 0 0\ncorner 9 0 0\ncorner 0 9 0\ncorner 0 0 -9\n"
 
 test "comments, blank lines, tabs and a Windows editor's marks are ignored" {
@@ -5,6 +7,17 @@ test "comments, blank lines, tabs and a Windows editor's marks are ignored" {
   expect product.center == Point(1, 2, -3)
   expect product.faces
     == hull.build([Point(0, 0, 0), Point(9, 0, 0), Point(0, 9, 0), Point(0, 0, -9)])
+}
+
+test "only corners are numbered, and every number is read as it's written" (
+  points: [Point; 5],
+  center_line: u8,
+) {
+  corners = box(2, 2, 2) + points
+  var lines =
+    corners.map(point => "corner {point.x} {point.y} {point.z} # 1 2 3\n\n# corner 9 9 9\n")
+  lines.insert(Int(center_line) % (lines.size + 1), "center 1 1 1\n")
+  expect parse(lines.join("")) == Product(corners, Point(1, 1, 1))
 }
 
 test "a bad line is reported by its number" {
