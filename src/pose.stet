@@ -38,11 +38,33 @@ pub spec fn is_strictly_inside(face: Face, center: Point) -> Bool {
   every edge in face.edges { margin(face, edge, center) > 0 }
 }
 
+// A tipping slope isn't understated. Gravity that leans by just that much, straight toward the
+// edge, leaves the product with nothing to hold it back.
+pub proof fn tipping_slope_is_reached(face: Face, edge: Edge, center: Point) {
+  require face.plane.value().height(edge.start.point.value()) == 0
+  require face.plane.value().height(center.value()) < 0, margin(face, edge, center) > 0
+
+  claim any gravity: ideal.Vector {
+    gravity.is_within(tipping_slope(face, edge, center), face.plane.normal.value())
+      and gravity.dot(pivot_normal(edge, center)) == 0
+  }
+
+  ideal.reaches_the_plane(
+    face.plane.normal.value(),
+    pivot_normal(edge, center),
+    center.value().minus(edge.start.point.value()),
+  )
+}
+
 pub fn on(face: Face, center: Point) -> Pose {
   claim (result is :stable(_)) == is_strictly_inside(face, center)
   claim (result is :unstable(_)) == any edge in face.edges { margin(face, edge, center) < 0 }
   claim if result is :balanced(edges) {
     edges == face.edges.filter(edge => margin(face, edge, center) == 0)
+  }
+
+  claim if result is :unstable(edges) {
+    edges == face.edges.filter(edge => margin(face, edge, center) < 0)
   }
 
   claim if result is :stable(tipping) { is_weakest(tipping, face, center) }
@@ -56,15 +78,17 @@ pub fn on(face: Face, center: Point) -> Pose {
   :stable(find_weakest(face, center))
 }
 
-// Some edge tips at this slope and none tips sooner. The listed edges are all those that tie.
+// Some edge tips at this slope and none tips sooner. The listed edges are all those that tie,
+// once each and in the face's order.
 pub spec fn is_weakest(tipping: Tipping, face: Face, center: Point) -> Bool {
   slope = tipping.slope.value()
   (any edge in face.edges { tipping_slope(face, edge, center) == slope })
     and (every edge in face.edges { not tipping_slope(face, edge, center).is_below(slope) })
-    and (every edge in tipping.edges { face.edges.has(edge) })
-    and every edge in face.edges {
-      tipping.edges.has(edge) == not slope.is_below(tipping_slope(face, edge, center))
-    }
+    and tipping.edges == ties(face, face.edges, center, slope)
+}
+
+pub spec fn ties(face: Face, edges: [Edge], center: Point, slope: ideal.Angle) -> [Edge] {
+  edges.filter(edge => not slope.is_below(tipping_slope(face, edge, center)))
 }
 
 fn find_weakest(face: Face, center: Point) -> Tipping {
@@ -76,13 +100,7 @@ fn find_weakest(face: Face, center: Point) -> Tipping {
   slope = angle.smallest(slopes)
   var edges = List<Edge>()
   for at, edge in face.edges {
-    invariant every tied in edges {
-      face.edges.has(tied) and not slope.value().is_below(tipping_slope(face, tied, center))
-    }
-
-    invariant every seen in face.edges[..at] {
-      edges.has(seen) or slope.value().is_below(tipping_slope(face, seen, center))
-    }
+    invariant edges == ties(face, face.edges[..at], center, slope.value())
 
     if not slope.is_below(slopes[at]) { edges.push(edge) }
   }

@@ -26,6 +26,10 @@ test "the center over a corner balances, but not further along an edge's line" {
   expect describe(on_base(Point(40, 61, 10))) == "beyond 3-4"
 }
 
+test "every edge that the center is beyond is named" {
+  expect describe(on_base(Point(41, 61, 10))) == "beyond 3-4 4-2"
+}
+
 test "every edge that ties is named" {
   expect describe(on_base(Point(20, 30, 20))) == "tips at 45.00 over 1-3 4-2"
   expect describe(on_base(Point(20, 20, 40))) == "tips at 26.56 over 1-3 4-2 2-1"

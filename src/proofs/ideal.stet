@@ -28,6 +28,42 @@ pub proof fn stays_on_its_side(
   third_product_is_positive(dd, aa, nn, da, an, dn)
 }
 
+// A direction can get to a plane by leaning from the axis as much as the plane does. `along` is any
+// vector in the plane that shows that it isn't square to the axis.
+pub proof fn reaches_the_plane(axis: Vector, normal: Vector, along: Vector) {
+  require axis.dot(normal) > 0, normal.dot(along) == 0, axis.dot(along) != 0
+
+  claim any direction: Vector {
+    direction.is_within(axis.angle_to_plane(normal), axis) and direction.dot(normal) == 0
+  }
+
+  // This is the axis's shadow on the plane.
+  direction = normal.cross(axis).cross(normal)
+  (aa, nn, an) = (axis.length_squared(), normal.length_squared(), axis.dot(normal))
+  has_length(axis, normal)
+  shadow(axis, normal, along)
+  lagrange_identity(direction, axis)
+  prove direction.dot(along) != 0
+  if direction.dot(along) > 0 {
+    has_length(direction, along)
+  } else {
+    has_length(direction, Vector { x: -along.x, y: -along.y, z: -along.z })
+  }
+
+  prove aa * nn - an * an > 0
+  prove direction.cross(axis).length_squared() == (aa * nn - an * an) * an * an
+  prove direction.is_within(axis.angle_to_plane(normal), axis)
+}
+
+proof fn shadow(axis: Vector, normal: Vector, along: Vector) {
+  spec direction = normal.cross(axis).cross(normal)
+  spec (aa, nn, an) = (axis.length_squared(), normal.length_squared(), axis.dot(normal))
+
+  claim direction.dot(normal) == 0 and direction.dot(axis) == aa * nn - an * an
+  claim direction.length_squared() == nn * (aa * nn - an * an)
+  claim direction.dot(along) == nn * axis.dot(along) - an * normal.dot(along)
+}
+
 proof fn has_length(a: Vector, b: Vector) {
   require a.dot(b) > 0
 
