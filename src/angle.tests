@@ -22,6 +22,91 @@ test "degrees are rounded up, and only just" {
   }
 }
 
+// A rotation, whose cosine and sine are scaled by 2^128.
+data Turn { cos: Integer, sin: Integer }
+
+fn Turn.then(self, other: Turn) -> Turn {
+  Turn {
+    cos: @cos.mul(other.cos).sub(@sin.mul(other.sin)).shr(128),
+    sin: @sin.mul(other.cos).add(@cos.mul(other.sin)).shr(128),
+  }
+}
+
+fn root(n: Integer) -> Integer { n.magnitude.sqrt().to_integer() }
+
+fn quotient(n: Integer, divisor: Integer) -> Integer {
+  n.div_rem_floor(divisor)?.quotient else panic("the divisor isn't 0")
+}
+
+// 45°, 22.5° and so on, by the half-angle formulas.
+fn halved_right_angles() -> List<Turn> {
+  one = Integer.from_int(1).shl(128)
+  var turns = List<Turn>(), last = Turn { cos: Integer.from_int(0), sin: one }
+  for _ in 0..120 {
+    cos = root(one.add(last.cos).shl(127))
+    last = Turn { cos, sin: quotient(last.sin.shl(127), cos) }
+    turns.push(last)
+  }
+
+  turns
+}
+
+const halvings = halved_right_angles()
+
+// The angle of `count` units of 10^-27 degrees, which is off by less than one of them. It shares
+// nothing with the code: no floats, no π and no series.
+fn true_angle(count: i128) -> Angle {
+  right_angle = 90 * degree
+  var sum = Turn { cos: Integer.from_int(1).shl(128), sin: Integer.from_int(0) }, left = count
+  for half in halvings {
+    left *= 2
+    if left < right_angle { continue }
+    left -= right_angle
+    sum = sum.then(half)
+  }
+
+  Angle { opposite_squared: sum.sin.pow(2), hypotenuse_squared: sum.sin.pow(2).add(sum.cos.pow(2)) }
+}
+
+const degree: i128 = 1_000_000_000_000_000_000_000_000_000
+
+fn expect_rounded_up(degrees: Degrees) {
+  count = degrees.units * (degree / 1_000_000_000)
+  if [0, 30, 45, 60].any(exact => count == exact * degree) { return }
+  expect true_angle(count + 1).is_below(of_degrees(degrees))
+  expect of_degrees(degrees).is_below(true_angle(count + degree / 100_000_000_000))
+}
+
+test "any degrees are rounded up, by less than 10^-11" (degrees: Degrees, bits: u64) {
+  expect_rounded_up(degrees)
+
+  // Generated amounts lean toward the ends, so this spreads them out.
+  expect_rounded_up(Amount.units(Int((bits *% 0x9e37_79b9_7f4a_7c15) % 90_000_000_000)))
+}
+
+test "so are the degrees next to an exact angle or a right angle" {
+  for whole in [0, 30, 45, 60, 90] {
+    for step in -20..=20 {
+      expect_rounded_up(Degrees.of(Amount.units(whole * 1_000_000_000 + step)) else continue)
+    }
+  }
+}
+
+test "so is every angle that a report can show" {
+  whole = each(0..90)
+  for count in 100 * whole..100 * (whole + 1) {
+    degrees: Degrees = Amount.units(count * 10_000_000)
+    expect_rounded_up(degrees)
+    expect estimate_hundredths(count) == of_degrees(degrees)
+  }
+}
+
+test "the bound that degrees are checked against is just above the truth" (degrees: Degrees) {
+  count = degrees.units * (degree / 1_000_000_000)
+  expect not just_above(degrees).is_below(true_angle(max(count - 1, 0)))
+  expect just_above(degrees).is_below(true_angle(count + degree / 1_000_000_000_000_000))
+}
+
 test "the smallest step in degrees gives a steeper angle" (degrees: Degrees) {
   for lower in [degrees, 0, 29.999999999, 30, 44.999999999, 45, 59.999999999, 60, 89.999999998] {
     higher = Degrees.of(lower + Amount.units(1)) else continue

@@ -48,6 +48,45 @@ pub proof fn plane_holds_its_points(a: Vector, b: Vector, c: Vector) {
 // An angle from 0° to 90°, as the squares of two sides of a right triangle that has it.
 pub spec data Angle { opposite_squared: Int, hypotenuse_squared: Int }
 
+pub spec fn gradient(rise: Int, run: Int) -> Angle {
+  Angle { opposite_squared: rise * rise, hypotenuse_squared: rise * rise + run * run }
+}
+
+pub spec data Fraction { top: Int, bottom: Int }
+
+// An angle that's at least this many billionths of a degree, if that's from 0° to 90°, and whose
+// sine is too high by less than 10^-29. It rests on two facts that aren't proved here: π is less
+// than 3.141592653589793238462643383280, and a sine's series is too high if its last term is added.
+pub spec fn just_above(billionths: Int) -> Angle {
+  opaque
+
+  sine_bound(Fraction {
+    top: billionths * 3_141592_653589_793238_462643_383280,
+    bottom: 180_000_000_000 * 1_000000_000000_000000_000000_000000,
+  })
+}
+
+pub spec fn sine_bound(radians: Fraction) -> Angle {
+  opaque
+
+  tail = sine_tail(radians, 2)
+  (opposite, hypotenuse) = (radians.top * tail.top, radians.bottom * tail.bottom)
+  Angle { opposite_squared: opposite * opposite, hypotenuse_squared: hypotenuse * hypotenuse }
+}
+
+// sin x = x (1 - x²/(2·3) (1 - x²/(4·5) (1 - …))), which is taken as far as + x³³/33!. This is the
+// part in parentheses that starts with 1 - x²/(n·(n + 1)).
+pub spec fn sine_tail(x: Fraction, n: Int) -> Fraction {
+  opaque
+
+  decreases 33 - n
+
+  if n > 32 { return Fraction { top: 1, bottom: 1 } }
+  rest = sine_tail(x, n + 2)
+  bottom = x.bottom * x.bottom * (n * (n + 1)) * rest.bottom
+  Fraction { top: bottom - x.top * x.top * rest.top, bottom }
+}
+
 // A smaller angle has a smaller sine.
 pub spec fn Angle.is_below(self, other: Angle) -> Bool {
   opaque
