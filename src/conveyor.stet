@@ -16,6 +16,26 @@ pub Slope is FromText {
   misfit = "must be degrees under 90 (12.5) or a grade (20%), with at most 9 decimal places"
 
   fn read(text: Str) -> Slope? {
+    // A grade is a rise for a run of 100.
+    claim if text.strip_suffix("%") is some(number) {
+      match Amount.read(number) {
+        none => result is none
+        some(grade) => result is some(slope)
+          and slope.angle.value() == ideal.gradient(grade.units, 100 * 1_000_000_000)
+          and slope.label == "{shortest(grade)}%"
+      }
+    }
+
+    claim if text.strip_suffix("%") is none {
+      match Amount.read(text.trim_suffix("°")) {
+        some(degrees) if -90 < degrees < 90 => result is some(slope)
+          and slope.angle.is_at_least(degrees.abs())
+          and slope.angle == angle.of_degrees(degrees.abs())
+          and slope.label == "{shortest(degrees)}°"
+        else => result is none
+      }
+    }
+
     if text.strip_suffix("%") is some(number) {
       grade = try Amount.read(number)
       run: Amount = 100

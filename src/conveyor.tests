@@ -13,6 +13,18 @@ test "a slope is degrees or a grade" {
   expect Slope.read(each("", "%", "°", "5°%", "steep", "90", "-90", "1.0000000001")) is none
 }
 
+test "a slope is printed as its label" { expect "{slope("+007.250")}" == "7.25°" }
+
+test "a grade and degrees are judged on one scale" {
+  expect slope("100%").angle.floor_degrees() == 45
+    and not slope("45").angle.is_below(slope("100%").angle)
+
+  // The tangent of 10° is 0.176326980708...
+  sign = each("", "-")
+  expect slope("17.632698070%").angle.is_below(slope("{sign}10").angle)
+  expect slope("{sign}10").angle.is_below(slope("17.632698071%").angle)
+}
+
 test "any amount is read or refused, and reads back from its label" (amount: Amount) {
   for text in ["{amount}", "{amount}%"] {
     given = Slope.read(text) else continue
