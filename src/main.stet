@@ -21,6 +21,13 @@ const unreadable: u8 = 2
 const output_lost: u8 = 3
 
 fn main() -> u8 {
+  // What's printed is the report on the product that was read, for the slopes that were given.
+  claim if result == 0 {
+    any cli.read<Options>(_, _, _, _, _) returned options {
+      any product.parse(_) returned item { io.printed() == report.write(item, options.slopes) }
+    }
+  }
+
   options = cli.read<Options>("rests") catch e { return cli.report(e) }
   input = io.reader_or_stdin(options.file.path()).read_all() catch e {
     return io.report(unreadable, "rests: {e}")

@@ -67,7 +67,9 @@ pub fn on(face: Face, center: Point) -> Pose {
     edges == face.edges.filter(edge => margin(face, edge, center) < 0)
   }
 
-  claim if result is :stable(tipping) { is_weakest(tipping, face, center) }
+  claim if result is :stable(tipping) {
+    is_weakest(tipping, face, center) and tipping.edges.size > 0
+  }
 
   beyond = face.edges.filter(edge => side_of(face, edge, center) < 0)
   if not beyond.is_empty() { return :unstable(beyond) }
@@ -92,7 +94,7 @@ pub spec fn ties(face: Face, edges: [Edge], center: Point, slope: ideal.Angle) -
 }
 
 fn find_weakest(face: Face, center: Point) -> Tipping {
-  claim is_weakest(result, face, center)
+  claim is_weakest(result, face, center) and result.edges.size > 0
 
   slopes = face.edges.map(edge => slope_over(face, edge, center))
   prove every at, edge in face.edges { slopes[at].value() == tipping_slope(face, edge, center) }

@@ -1,91 +1,41 @@
-// Words the report.
+// Lays out the report.
 import unicode
 import ./conveyor { Slope }
-import ./hull { Edge, Face }
-import ./pose { Pose, Tipping }
 import ./product { Product }
+import ./survey { Entry, Findings, Row, Survey }
 
 pub fn write(item: Product, slopes: [Slope]) -> Text {
-  survey = Survey { faces: item.faces, poses: item.faces.map(face => pose.on(face, item.center)) }
-  var sections = survey.pose_sections()
-  if not slopes.is_empty() { sections.append(survey.conveyor_sections(slopes)) }
-  sections.join("\n")
-}
-
-// Each pose is at the same position as its face.
-type Survey { faces: [Face], poses: List<Pose> }
-type Row = List<Text>
-
-fn Survey.pose_sections(self) -> List<Text> {
-  var stable = List<Row>(), balanced = List<Row>(), unstable = List<Row>()
-  for at, standing in @poses {
-    match standing {
-      :stable(tipping) => stable.append(@stable_rows(at, tipping))
-      :balanced(edges) => balanced.push([face_name(at), edge_names(edges), @corners(at)])
-      :unstable(edges) => unstable.push([face_name(at), edge_names(edges), @corners(at)])
-    }
+  claim if slopes.size > 0 {
+    result.ends_with(
+      "\nApproved for this conveyor: "
+        + Survey(item).names_where(standing => conveyor.approves(standing, slopes))
+        + "\n"
+    )
   }
 
-  [
-    section("Stable poses", ["Face", "Tips at", "Over edge", "Falls onto", "Corners"], stable),
-    section("Balanced exactly on an edge", ["Face", "On edge", "Corners"], balanced),
-    section("Unstable faces", ["Face", "Center is beyond edge", "Corners"], unstable),
-  ]
+  Findings { stable, balanced, unstable, survivors, approved } = Survey(item).findings(slopes)
+  var text = [
+    section(
+      "Stable poses",
+      ["Face", "Tips at", "Over edge", "Falls onto", "Corners"],
+      all_rows(stable),
+    ),
+    section("Balanced exactly on an edge", ["Face", "On edge", "Corners"], all_rows(balanced)),
+    section("Unstable faces", ["Face", "Center is beyond edge", "Corners"], all_rows(unstable)),
+  ].join("\n")
+  if slopes.is_empty() { return text }
+  text.add("\n{section("Belt slopes", ["Slope", "Poses that survive"], survivors)}")
+  text.add("\nApproved for this conveyor: {approved}\n")
+  text
 }
 
-// Each edge that ties gets a row, and only the first of them describes the face.
-fn Survey.stable_rows(self, at: Size, tipping: Tipping) -> List<Row> {
+fn all_rows(take entries: List<Entry>) -> List<Row> {
+  claim result == (old entries).flat_map(entry => entry.rows)
+
   var rows = List<Row>()
-  for edge in tipping.edges {
-    (over, onto) = (edge_name(edge), @landing(edge))
-    if rows.is_empty() {
-      rows.push([face_name(at), "{tipping.slope.floor_degrees()}°", over, onto, @corners(at)])
-    } else {
-      rows.push(["", "", over, onto])
-    }
-  }
-
+  for entry in take entries { rows.append(take entry.rows) }
   rows
 }
-
-fn Survey.landing(self, edge: Edge) -> Text {
-  name = face_name(edge.neighbor)
-  match @poses[edge.neighbor] {
-    :stable(_) => name
-    :balanced(_) => "{name} (balanced)"
-    :unstable(_) => "{name} (unstable)"
-  }
-}
-
-fn Survey.conveyor_sections(self, slopes: [Slope]) -> List<Text> {
-  var rows = List<Row>()
-  for slope in slopes {
-    rows.push([slope.label, @faces_where(standing => conveyor.survives(standing, slope))])
-  }
-
-  approved = @faces_where(standing => conveyor.approves(standing, slopes))
-  [
-    section("Belt slopes", ["Slope", "Poses that survive"], rows),
-    "Approved for this conveyor: {approved}\n",
-  ]
-}
-
-fn Survey.faces_where(self, passes: fn(Pose) -> Bool) -> Text {
-  var names = List<Text>()
-  for at, standing in @poses {
-    if passes(standing) { names.push(face_name(at)) }
-  }
-
-  if names.is_empty() { "none" } else { names.join(" ") }
-}
-
-fn Survey.corners(self, at: Size) -> Text {
-  @faces[at].corner_numbers().map(number => "{number}").join(" ")
-}
-
-fn face_name(at: Size) -> Text { "F{at + 1}" }
-fn edge_name(edge: Edge) -> Text { "{edge.start.number}-{edge.end.number}" }
-fn edge_names(edges: [Edge]) -> Text { edges.map(edge_name).join(", ") }
 
 fn section(title: Str, take headings: Row, take rows: List<Row>) -> Text {
   if rows.is_empty() { return "{title}: none\n" }

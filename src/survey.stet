@@ -1,0 +1,207 @@
+// What the report says in each of its cells. src/report.stet lays them out.
+import ./conveyor { Slope }
+import ./hull { Edge, Face }
+import ./pose { Pose, Tipping }
+import ./product { Product }
+
+// Each pose is at the same position as its face.
+pub type Survey { faces: [Face], poses: List<Pose> }
+
+pub fn Survey.new(item: Product) -> Survey {
+  claim result.faces == item.faces and result.poses.size == item.faces.size
+  claim every at, face in item.faces { result.poses[at] == pose.on(face, item.center) }
+
+  Survey { faces: item.faces, poses: item.faces.map(face => pose.on(face, item.center)) }
+}
+
+pub type Row = List<Text>
+
+// The rows that describe the face at one position.
+pub data Entry { at: Size, rows: List<Row> }
+
+pub data Findings {
+  stable: List<Entry>,
+  balanced: List<Entry>,
+  unstable: List<Entry>,
+  survivors: List<Row>,  // Each slope, and the poses that survive it.
+  approved: Text,
+}
+
+pub fn Survey.findings(self, slopes: [Slope]) -> Findings {
+  claim @lists(result.stable, standing => standing is :stable(_))
+  claim @lists(result.balanced, standing => standing is :balanced(_))
+  claim @lists(result.unstable, standing => standing is :unstable(_))
+  claim result.survivors.size == slopes.size
+  claim every i, slope in slopes { @names_survivors(result.survivors[i], slope) }
+  claim result.approved == @names_where(standing => conveyor.approves(standing, slopes))
+
+  Findings {
+    stable: @entries_where(standing => standing is :stable(_)),
+    balanced: @entries_where(standing => standing is :balanced(_)),
+    unstable: @entries_where(standing => standing is :unstable(_)),
+    survivors: slopes.map(slope => @slope_row(slope)),
+    approved: @faces_where(standing => conveyor.approves(standing, slopes)),
+  }
+}
+
+// The entries are those of the faces whose poses are of one kind, once each, and each is right.
+spec fn Survey.lists(self, entries: [Entry], is_of_kind: fn(Pose) -> Bool) -> Bool {
+  entries.map(entry => entry.at) == range_list(0, @poses.size).filter(at => is_of_kind(@poses[at]))
+    and every entry in entries { @is_described(entry.at, entry.rows) }
+}
+
+spec fn Survey.is_described(self, at: Size, rows: [Row]) -> Bool {
+  opaque
+
+  if at >= @poses.size or at >= @faces.size { return false }
+  match @poses[at] {
+    :stable(tipping) => rows.size == tipping.edges.size
+      and rows.size > 0
+      and rows[0].size == 5
+      and rows[0][0] == name_of_face(at)
+      and rows[0][1] == "{tipping.slope.floor_degrees()}°"
+      and rows[0][4] == names_of_corners(@faces[at])
+      and every i, edge in tipping.edges {
+        rows[i].size >= 4
+          and (i == 0 or rows[i][0] == "")
+          and rows[i][2] == name_of_edge(edge)
+          and @names_landing(rows[i][3], edge)
+      }
+    :balanced(edges) | :unstable(edges) => rows.size == 1
+      and rows[0].size == 3
+      and rows[0][0] == name_of_face(at)
+      and rows[0][1] == edges.map(edge => name_of_edge(edge)).join(", ")
+      and rows[0][2] == names_of_corners(@faces[at])
+  }
+}
+
+spec fn Survey.names_landing(self, cell: Str, edge: Edge) -> Bool {
+  opaque
+
+  edge.neighbor < @poses.size and match @poses[edge.neighbor] {
+    :stable(_) => cell == name_of_face(edge.neighbor)
+    :balanced(_) => cell == name_of_face(edge.neighbor) + " (balanced)"
+    :unstable(_) => cell == name_of_face(edge.neighbor) + " (unstable)"
+  }
+}
+
+spec fn name_of_face(at: Int) -> [u8] { "F" + signed_decimal(at + 1) }
+
+spec fn name_of_edge(edge: Edge) -> [u8] {
+  signed_decimal(edge.start.number) + "-" + signed_decimal(edge.end.number)
+}
+
+spec fn names_of_corners(face: Face) -> [u8] {
+  face.edges.map(edge => signed_decimal(edge.start.number)).join(" ")
+}
+
+pub spec fn Survey.names_where(self, passes: fn(Pose) -> Bool) -> [u8] {
+  positions = range_list(0, @poses.size).filter(at => passes(@poses[at]))
+  if positions.size == 0 { "none" } else { positions.map(at => name_of_face(at)).join(" ") }
+}
+
+spec fn Survey.names_survivors(self, row: Row, slope: Slope) -> Bool {
+  opaque
+
+  row.size == 2
+    and row[0] == slope.label
+    and row[1] == @names_where(standing => conveyor.survives(standing, slope))
+}
+
+fn Survey.entries_where(self, is_of_kind: fn(Pose) -> Bool) -> List<Entry> {
+  claim @lists(result, is_of_kind)
+
+  @positions_where(is_of_kind).map(at => Entry { at, rows: @rows(at) })
+}
+
+fn Survey.positions_where(self, passes: fn(Pose) -> Bool) -> List<Size> {
+  claim result == range_list(0, @poses.size).filter(at => passes(@poses[at]))
+
+  var positions = List<Size>()
+  for at, standing in @poses {
+    invariant positions == range_list(0, at).filter(i => passes(@poses[i]))
+
+    if passes(standing) { positions.push(at) }
+  }
+
+  positions
+}
+
+fn Survey.rows(self, at: Size) -> List<Row> {
+  claim @is_described(at, result)
+
+  match @poses[at] {
+    :stable(tipping) => @stable_rows(at, tipping)
+    :balanced(edges) | :unstable(edges) => [
+      [face_name(at), edge_names(edges), corner_names(@faces[at])],
+    ]
+  }
+}
+
+// Each edge that ties gets a row, and only the first of them describes the face.
+fn Survey.stable_rows(self, at: Size, tipping: Tipping) -> List<Row> {
+  proved require at < @poses.size and @poses[at] == :stable(tipping)
+
+  claim @is_described(at, result)
+
+  first = tipping.edges[0]
+  var rows: List<Row> = [
+    [
+      face_name(at),
+      "{tipping.slope.floor_degrees()}°",
+      edge_name(first),
+      @landing(first),
+      corner_names(@faces[at]),
+    ],
+  ]
+  for edge in tipping.edges[1..] { rows.push(["", "", edge_name(edge), @landing(edge)]) }
+  rows
+}
+
+fn Survey.landing(self, edge: Edge) -> Text {
+  claim @names_landing(result, edge)
+
+  name = face_name(edge.neighbor)
+  match @poses[edge.neighbor] {
+    :stable(_) => name
+    :balanced(_) => "{name} (balanced)"
+    :unstable(_) => "{name} (unstable)"
+  }
+}
+
+fn Survey.slope_row(self, slope: Slope) -> Row {
+  claim @names_survivors(result, slope)
+
+  [slope.label, @faces_where(standing => conveyor.survives(standing, slope))]
+}
+
+fn Survey.faces_where(self, passes: fn(Pose) -> Bool) -> Text {
+  claim result == @names_where(passes)
+
+  positions = @positions_where(passes)
+  if positions.is_empty() { "none" } else { positions.map(face_name).join(" ") }
+}
+
+fn face_name(at: Size) -> Text {
+  claim result == name_of_face(at)
+
+  "F{at + 1}"
+}
+
+fn edge_name(edge: Edge) -> Text {
+  claim result == name_of_edge(edge)
+
+  "{edge.start.number}-{edge.end.number}"
+}
+
+fn edge_names(edges: [Edge]) -> Text {
+  claim result == edges.map(edge => name_of_edge(edge)).join(", ")
+
+  edges.map(edge_name).join(", ")
+}
+
+fn corner_names(face: Face) -> Text {
+  claim result == names_of_corners(face)
+
+  face.corner_numbers().map(number => "{number}").join(" ")
+}
