@@ -1,4 +1,7 @@
-import ./shapes { GridPoint, box }
+import random
+import ./hull { Edge, Face }
+import ./pose { Pose }
+import ./shapes { GridPoint, Unit, box }
 import ./space { Point }
 
 // Turns a point about a slanted axis, scales it by 3,000,000,000 and shifts it.
@@ -17,4 +20,89 @@ test "the report doesn't depend on the axes, the origin or the unit" (grid: List
   slopes = ["0", "30", "45", "50%"].map(text => Slope.read(text) else panic("that's a slope"))
   expect write(Product(corners.map(moved), moved(center)), slopes)
     == write(Product(corners, center), slopes)
+}
+
+fn ends(edge: Edge) -> Text { "{edge.start.number}-{edge.end.number}" }
+
+// Looks for the other face that has both ends of the edge, and doesn't ask the edge.
+fn landing(faces: [Face], poses: [Pose], from: Size, edge: Edge) -> Text {
+  for at, face in faces {
+    numbers = face.corner_numbers()
+    if at == from or not numbers.has(edge.start.number) or not numbers.has(edge.end.number) {
+      continue
+    }
+
+    return match poses[at] {
+      :stable(_) => "F{at + 1}"
+      :balanced(_) => "F{at + 1} (balanced)"
+      :unstable(_) => "F{at + 1} (unstable)"
+    }
+  }
+
+  panic("an edge joins two faces")
+}
+
+fn model_section(title: Str, headings: Str, rows: Str) -> Text {
+  if rows.is_empty() { "{title}: none\n\n" } else { "{title}:\n{headings}\n{rows}\n" }
+}
+
+// The whole report, with one space between its columns.
+fn model_report(item: Product, slopes: [Slope]) -> Text {
+  poses = item.faces.map(face => pose.on(face, item.center))
+  var stable = "", balanced = "", unstable = "", approved = ""
+  var survivors: List<Text> = List.filled(slopes.size, "")
+  for at, face in item.faces {
+    name = "F{at + 1}"
+    corners = face.edges.map(edge => "{edge.start.number}").join(" ")
+    match poses[at] {
+      :balanced(edges) => balanced.add("{name} {edges.map(ends).join(", ")} {corners}\n")
+      :unstable(edges) => unstable.add("{name} {edges.map(ends).join(", ")} {corners}\n")
+      :stable(tipping) => {
+        falls = tipping.edges.map(edge => "{ends(edge)} {landing(item.faces, poses, at, edge)}")
+        stable.add("{name} {tipping.slope.floor_degrees()}° {falls[0]} {corners}\n")
+        for fall in falls[1..] { stable.add("{fall}\n") }
+
+        passes = slopes.map(slope => slope.angle.is_below(tipping.slope))
+        for i in 0..slopes.size {
+          if passes[i] { survivors[i].add(" {name}") }
+        }
+
+        if not passes.has(false) { approved.add(" {name}") }
+      }
+    }
+  }
+
+  belts = List.filled_by(slopes.size, i => "{slopes[i]}{or_none(survivors[i])}\n").join("")
+  model_section("Stable poses", "Face Tips at Over edge Falls onto Corners", stable)
+    + model_section("Balanced exactly on an edge", "Face On edge Corners", balanced)
+    + model_section("Unstable faces", "Face Center is beyond edge Corners", unstable)
+    + model_section("Belt slopes", "Slope Poses that survive", belts)
+    + "Approved for this conveyor:{or_none(approved)}\n"
+}
+
+fn or_none(names: Str) -> Str {
+  if names.is_empty() { " none" } else { names }
+}
+
+fn expect_the_model_report(item: Product, grades: [i8]) {
+  slopes = grades.map(grade => Slope.read("{grade}%") else panic("that's a slope"))
+  printed = write(item, slopes).lines().map(line => "{line.words().list().join(" ")}\n").join("")
+  expect printed == model_report(item, slopes)
+}
+
+test "the printed report matches a model, where poses often tie or balance" (
+  grid: List<GridPoint>,
+  grades: [i8; 3],
+) {
+  corners = grid.map(spot => spot.point()) + box(2, 2, 2)
+  expect_the_model_report(Product(corners, Point(1, 1, 1)), grades)
+}
+
+test "the printed report matches a model on a measured carton" (
+  seed: u64,
+  unit: Unit,
+  grades: [i8; 2],
+) {
+  var rng = random.new(seed)
+  expect_the_model_report(Product(shapes.measured_carton(edit rng, unit), Point(3, -2, 1)), grades)
 }

@@ -9,13 +9,27 @@ RADIUS = 10**12
 
 
 def run(points, *options):
-    """Returns the number of faces in the report, and its last line."""
+    """Checks that the report's faces close up, and returns their number and its last line."""
     lines = ["center 0 0 0"]
     lines += ["corner " + " ".join(str(round(RADIUS * c)) for c in point) for point in points]
     report = subprocess.check_output(
         [os.environ["PROGRAM"], "-", *options], input="\n".join(lines), encoding="utf-8"
     ).splitlines()
-    return sum(line[:1] == "F" and line[1].isdigit() for line in report), report[-1]
+    faces = list(outlines(report))
+    edges = [edge for face in faces for edge in zip(face, face[1:] + face[:1])]
+    assert sorted(edges) == sorted((end, start) for start, end in edges)
+
+    # By Euler's formula, they make one surface, with no holes.
+    assert len({start for start, _ in edges}) - len(edges) // 2 + len(faces) == 2
+    return len(faces), report[-1]
+
+
+def outlines(report):
+    for line in report:
+        if line.startswith("Face "):
+            column = line.index("Corners")
+        elif line.startswith("F"):
+            yield [int(number) for number in line[column:].split()]
 
 
 def ball():
@@ -33,6 +47,17 @@ def drum():
             yield math.cos(math.tau * i / sides), math.sin(math.tau * i / sides), z
 
 
+def barely_domed_cone():
+    golden_angle = math.pi * (3 - math.sqrt(5))
+    count = COUNT // 2
+    yield 0, 0, -1
+    for i in range(count):
+        yield math.cos(math.tau * i / count), math.sin(math.tau * i / count), 1
+        ring = 0.9 * math.sqrt((i + 0.5) / count)
+        rise = 1000 * (1 - ring * ring) / RADIUS
+        yield ring * math.cos(i * golden_angle), ring * math.sin(i * golden_angle), 1 + rise
+
+
 # Every point of the ball is a corner and every face is a triangle. It rolls on any real slope.
 result = run(ball(), "--slope", "1")
 assert result == (2 * COUNT - 4, "Approved for this conveyor: none"), result
@@ -40,3 +65,7 @@ assert result == (2 * COUNT - 4, "Approved for this conveyor: none"), result
 # Each end of the drum is one face, and it stays put only on those.
 result = run(drum(), "--slope", "1", "--slope", "44.9")
 assert result == (COUNT // 2 + 2, "Approved for this conveyor: F2 F4"), result
+
+# The lid rises by 1,000 units in 10^12, so it has many faces that are very nearly one.
+faces, verdict = run(barely_domed_cone(), "--slope", "89")
+assert faces > COUNT and verdict == "Approved for this conveyor: none", (faces, verdict)

@@ -21,3 +21,16 @@ test "$(verdict '0 0 0' 45)" = none
 
 # Moving the center by one unit toward a face is enough for that pose to pass.
 test "$(verdict '-1 0 0' 45)" = F1
+
+# F2 is the floor, and F6 is the wall near the center. The tangent of 10° is 0.1763269807084649734,
+# so the first center is a fraction of a unit too near that wall for F2 to pass.
+height=1000000000000000000
+verdict_at_reach() { verdict "$((high - $1)) 0 $((low + height))" 10; }
+test "$(verdict_at_reach 176326980708464973)" = F6
+test "$(verdict_at_reach 176326980708564973)" = 'F2 F6'
+
+# A report that can't be written isn't a success.
+status=0
+"$PROGRAM" cube > /dev/full 2> errors || status=$?
+test "$status" = 3
+grep -q 'the report is incomplete' errors
