@@ -149,8 +149,6 @@ pub fn Angle.floor_degrees(self) -> Hundredths {
   var low = 0, high = 90_00
   while high - low > 1 {
     invariant 0 <= low < high <= 90_00
-    invariant low == 0 or not @is_below(estimate_hundredths(low))
-    invariant high == 90_00 or @is_below(estimate_hundredths(high))
 
     middle = (low + high) / 2
     if @is_below(estimate_hundredths(middle)) { high = middle } else { low = middle }

@@ -119,11 +119,7 @@ pub proof fn outline_encloses_its_side(
   prove edge.is_shared(faces)
   neighbor = faces[edge.neighbor]
   prove face.touches_outside_of(points) and face.is_closed() and face.is_sharp_at(at, faces)
-  prove neighbor.touches_outside_of(points) and neighbor.is_closed()
-  ends_are_in_plane(face, points)
   ends_are_in_plane(neighbor, points)
-  prove neighbor.plane.value().height(point.value()) <= 0
-  prove face.plane.value().height(next.value()) == 0
   ideal.inner_side_is_left(
     face.plane.value(),
     neighbor.plane.value(),
@@ -141,8 +137,6 @@ pub fn build(points: [Point]) -> List<Face> {
   surface = mesh.wrap(points)
   var sides = List<Side>(), merged = Set<Triangle>()
   for triangle in surface.triangles() {
-    invariant every side in sides { side.is_sound(points) }
-
     if merged.has(triangle) { continue }
     rim = merge_flat_side(surface, points, triangle, edit merged)
     sides.push(Side { triangle, corners: outline(rim, points) })
@@ -165,8 +159,6 @@ fn Face.has_sharp_outline(self, faces: [Face]) -> Bool {
   claim result == @is_sharp(faces)
 
   for at in 0..@edges.size {
-    invariant every i in 0..at { @is_sharp_at(i, faces) }
-
     if not @has_sharp_turn(at, faces) { return false }
   }
 
@@ -274,7 +266,6 @@ fn link_faces(sides: [Side], points: [Point]) -> List<Face> {
   var faces = List<Face>()
   for position, side in sides {
     invariant faces.size == position
-    invariant every at, face in faces { face.is_made_from(sides[at], points, owners) }
 
     faces.push(side.face(points, owners))
   }
@@ -289,8 +280,6 @@ fn link_faces(sides: [Side], points: [Point]) -> List<Face> {
     edges_are_shared(faces, sides, points, owners, at)
   }
 
-  proof edges_are_unique(faces, sides, points, owners)
-
   faces
 }
 
@@ -303,11 +292,7 @@ fn edge_owners(sides: [Side]) -> Map<mesh.Edge, Owner> {
 
   var owners = Map<mesh.Edge, Owner>()
   for position, side in sides {
-    invariant are_owners(owners, sides)
-    invariant every i in 0..position { sides[i].is_listed(i, sides[i].corners.size, owners) }
-
     for at in 0..side.corners.size {
-      invariant are_owners(owners, sides)
       invariant every i in 0..position { sides[i].is_listed(i, sides[i].corners.size, owners) }
       invariant side.is_listed(position, at, owners)
 

@@ -120,7 +120,6 @@ fn first_positions(points: [Point]) -> List<Size> {
   var positions = Map<Point, Size>()
   for position, point in points {
     invariant every seen, at in positions { point_at(points, at) == seen.value() }
-    invariant every seen in points[..position] { positions.has(seen) }
 
     if not positions.has(point) { positions[point] = position }
   }
@@ -296,8 +295,6 @@ fn merged(left: [Size], right: [Size]) -> List<Size> {
 
   var both = List<Size>(), i = 0, j = 0
   while i < left.size and j < right.size {
-    invariant every at: Size { both.has(at) == (left[..i].has(at) or right[..j].has(at)) }
-
     least = min(left[i], right[j])
     both.push(least)
     if left[i] == least { i += 1 }

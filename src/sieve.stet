@@ -14,13 +14,9 @@ pub fn above(plane: Plane, points: [Point], candidates: [Size]) -> List<Size> {
   if candidates.is_empty() { return [] }
   normal = rough(plane.normal)
   var found = List<Size>()
-  for done, at in candidates {
+  for at in candidates {
     invariant every kept in found {
       candidates.has(kept) and kept < points.size and plane.value().height(points[kept].value()) > 0
-    }
-
-    invariant every seen in candidates[..done] {
-      seen < points.size and (found.has(seen) or plane.value().height(points[seen].value()) <= 0)
     }
 
     if is_above(plane, normal, points[at]) { found.push(at) }

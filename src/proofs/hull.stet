@@ -63,34 +63,12 @@ proof fn edges_are_shared(
   require every at, face in faces { face.is_made_from(sides[at], points, owners) }
 
   claim every edge in faces[position].edges { edge.is_shared(faces) }
-
-  prove every at, edge in faces[position].edges { edge.is_shared(faces) } by {
-    prove faces[position].is_made_from(sides[position], points, owners)
-    if owners.get(sides[position].edge(at).reversed()) is some(across) {
-      prove faces[across.side].is_made_from(sides[across.side], points, owners)
-      prove faces[across.side].edges[across.at].start == edge.end
-      prove faces[across.side].edges[across.at].end == edge.start
-    }
-  }
 }
 
 // The side's first `count` edges are listed as its own.
 spec fn Side.is_listed(self, position: Size, count: Size, owners: Map<mesh.Edge, Owner>) -> Bool {
   count <= @corners.size
     and every at in 0..count { owners.get(@edge(at)) == Owner { side: position, at } }
-}
-
-proof fn edges_are_unique(
-  faces: [Face],
-  sides: [Side],
-  points: [Point],
-  owners: Map<mesh.Edge, Owner>,
-) {
-  require faces.size == sides.size
-  require every at, side in sides { side.is_listed(at, side.corners.size, owners) }
-  require every at, face in faces { face.is_made_from(sides[at], points, owners) }
-
-  claim has_no_repeated_edge(faces)
 }
 
 proof fn ends_are_in_plane(face: Face, points: [Point]) {

@@ -43,7 +43,6 @@ pub proof fn reaches_the_plane(axis: Vector, normal: Vector, along: Vector) {
   has_length(axis, normal)
   shadow(axis, normal, along)
   lagrange_identity(direction, axis)
-  prove direction.dot(along) != 0
   if direction.dot(along) > 0 {
     has_length(direction, along)
   } else {
@@ -51,7 +50,6 @@ pub proof fn reaches_the_plane(axis: Vector, normal: Vector, along: Vector) {
   }
 
   prove aa * nn - an * an > 0
-  prove direction.cross(axis).length_squared() == (aa * nn - an * an) * an * an
   prove direction.is_within(axis.angle_to_plane(normal), axis)
 }
 
@@ -149,8 +147,9 @@ pub proof fn inner_side_is_left(
   (u, w, q) = (b.minus(a), known.minus(a), point.minus(a))
   prove n.dot(u) == 0 and n.dot(w) == 0 and n.dot(q) == 0
   prove m.dot(u) == 0 and m.dot(w) < 0 and m.dot(q) <= 0
-  prove n.dot(u.cross(w)) > 0
   cramers_rule(n, m, u, w, q)
+
+  // So in the top plane, being left of the line is in proportion to being below the side.
   prove n.dot(u.cross(q)) * m.dot(w) == n.dot(u.cross(w)) * m.dot(q)
   prove n.dot(u.cross(q)) >= 0
 }

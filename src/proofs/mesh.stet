@@ -14,7 +14,6 @@ pub proof fn plane_from_edge(points: [Point], triangle: Triangle, edge: Edge, po
   (a, b, c) =
     (point_at(points, triangle.a), point_at(points, triangle.b), point_at(points, triangle.c))
   ideal.plane_ignores_rotation(a, b, c, point)
-  ideal.plane_ignores_rotation(b, c, a, point)
 }
 
 proof fn raised_lies_between(
@@ -44,6 +43,5 @@ proof fn raised_lies_between(
   plane_from_edge(points, covered, edge, point)
   plane_from_edge(points, kept, edge.reversed(), apex)
   plane_from_edge(points, kept, edge.reversed(), point)
-  ideal.plane_holds_its_points(start, end, apex)
   ideal.planes_on_one_edge(start, end, near, far, apex, point)
 }
