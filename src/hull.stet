@@ -132,7 +132,7 @@ pub proof fn outline_encloses_its_side(
 
 // Returns the faces in order of their corners' numbers, so that how the mesh was cut doesn't show.
 pub fn build(points: [Point]) -> List<Face> {
-  claim if succeeds { is_hull_of(result, points) }
+  claim if succeeds { is_hull_of(result, points) } else { mesh.is_flat(points) }
 
   surface = mesh.wrap(points)
   var sides = List<Side>(), merged = Set<Triangle>()

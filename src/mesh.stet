@@ -9,6 +9,19 @@ import ./space { Plane, Point }
 // The points all lie in one plane, so they don't enclose anything.
 pub data Flat {}
 
+// No three of the points make a tetrahedron with the first.
+pub spec fn is_flat(points: [Point]) -> Bool {
+  opaque
+
+  every b in points {
+    every c in points {
+      every d in points {
+        ideal.plane_through(points[0].value(), b.value(), c.value()).height(d.value()) == 0
+      }
+    }
+  }
+}
+
 // The positions of three points, which run counterclockwise when seen from outside.
 pub data Triangle { a: Size, b: Size, c: Size }
 pub data Edge { start: Size, end: Size }
@@ -91,6 +104,7 @@ fn Mesh.remove(edit self, triangle: Triangle) {
 
 // If a point is repeated, the mesh uses only its first position.
 pub fn wrap(points: [Point]) -> Mesh {
+  claim if fails { is_flat(points) }
   claim if succeeds {
     every triangle: Triangle {
       if result.has(triangle) { encloses(triangle.ideal_plane(points), points) }
@@ -128,12 +142,20 @@ fn first_positions(points: [Point]) -> List<Size> {
 }
 
 fn tetrahedron(points: [Point]) -> [Triangle; 4] {
+  claim if fails { is_flat(points) }
+
   first = points.first() else fail Flat {}
   second = points.find_where(point => point != first) else fail Flat {}
-  third = points.find_where(point => not space.are_in_line(first, points[second], point))
-    else fail Flat {}
+  third = points.find_where(point => not space.are_in_line(first, points[second], point)) else {
+    proof line_is_flat(points, points[second].value())
+    fail Flat {}
+  }
+
   base = Plane.through(first, points[second], points[third])
-  apex = points.find_where(point => not base.height(point).is_zero()) else fail Flat {}
+  apex = points.find_where(point => not base.holds(point)) else {
+    proof plane_is_flat(points, base.value())
+    fail Flat {}
+  }
 
   // The base has to face away from the apex.
   (b, c) = if base.is_under(points[apex]) { (third, second) } else { (second, third) }

@@ -5,6 +5,7 @@ import ./space { Point }
 
 // The center of mass is strictly inside the hull.
 pub type Product { pub readonly faces: List<Face>, pub readonly center: Point }
+  claim any corners: List<Point> { hull.is_hull_of(@faces, corners) }
   claim every face in @faces { face.plane.value().height(@center.value()) < 0 }
 
 pub table LineProblem | message: LogLine {
@@ -26,6 +27,8 @@ pub fn Product.new(corners: [Point], center: Point) -> Product {
   claim if succeeds {
     hull.is_hull_of(result.faces, corners) and result.center == center
   }
+
+  claim if fails BadShape.flat { mesh.is_flat(corners) }
 
   // A product that isn't flat is refused only for where its center is.
   claim if hull.build(corners) returns faces {

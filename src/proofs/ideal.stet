@@ -158,3 +158,34 @@ proof fn cramers_rule(n: Vector, m: Vector, u: Vector, w: Vector, q: Vector) {
   claim n.dot(u.cross(q)) * m.dot(w) - n.dot(u.cross(w)) * m.dot(q) - n.dot(w.cross(q)) * m.dot(u)
     == m.dot(u.cross(q)) * n.dot(w) - m.dot(u.cross(w)) * n.dot(q) - m.dot(w.cross(q)) * n.dot(u)
 }
+
+pub proof fn no_volume_in_line(line: Vector, a: Vector, b: Vector, c: Vector) {
+  require line != Vector { x: 0, y: 0, z: 0 }
+  require line.cross(a).length_squared() == 0, line.cross(b).length_squared() == 0
+
+  claim a.cross(b).dot(c) == 0
+
+  only_zero_has_no_length(line)
+  only_zero_has_no_length(line.cross(a))
+  only_zero_has_no_length(line.cross(b))
+  volume_along(line, a, b, c)
+  prove line.length_squared() * a.cross(b).dot(c) == 0
+}
+
+pub proof fn no_volume_in_plane(normal: Vector, a: Vector, b: Vector, c: Vector) {
+  require normal.length_squared() != 0, normal.dot(a) == 0, normal.dot(b) == 0, normal.dot(c) == 0
+
+  claim a.cross(b).dot(c) == 0
+
+  volume_along(normal, a, b, c)
+  prove normal.length_squared() * a.cross(b).dot(c) == 0
+}
+
+proof fn only_zero_has_no_length(a: Vector) {
+  claim (a.length_squared() == 0) == (a == Vector { x: 0, y: 0, z: 0 })
+}
+
+proof fn volume_along(n: Vector, a: Vector, b: Vector, c: Vector) {
+  claim n.length_squared() * a.cross(b).dot(c)
+    == n.dot(a) * n.cross(b).dot(c) - n.dot(b) * n.cross(a).dot(c) + n.dot(c) * n.cross(a).dot(b)
+}

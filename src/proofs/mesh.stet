@@ -45,3 +45,52 @@ proof fn raised_lies_between(
   plane_from_edge(points, kept, edge.reversed(), point)
   ideal.planes_on_one_edge(start, end, near, far, apex, point)
 }
+
+proof fn line_is_flat(points: [Point], other: ideal.Vector) {
+  require points.size > 0, other != points[0].value()
+  require every point in points {
+    other.minus(points[0].value()).cross(point.value().minus(points[0].value())).length_squared()
+      == 0
+  }
+
+  claim is_flat(points)
+
+  a = points[0].value()
+  prove every b in points {
+    every c in points {
+      every d in points {
+        ideal.plane_through(a, b.value(), c.value()).height(d.value()) == 0
+      }
+    }
+  } by {
+    ideal.no_volume_in_line(
+      other.minus(a),
+      b.value().minus(a),
+      c.value().minus(a),
+      d.value().minus(a),
+    )
+  }
+}
+
+proof fn plane_is_flat(points: [Point], plane: ideal.Plane) {
+  require points.size > 0, plane.origin == points[0].value(), plane.normal.length_squared() != 0
+  require every point in points { plane.height(point.value()) == 0 }
+
+  claim is_flat(points)
+
+  a = points[0].value()
+  prove every b in points {
+    every c in points {
+      every d in points {
+        ideal.plane_through(a, b.value(), c.value()).height(d.value()) == 0
+      }
+    }
+  } by {
+    ideal.no_volume_in_plane(
+      plane.normal,
+      b.value().minus(a),
+      c.value().minus(a),
+      d.value().minus(a),
+    )
+  }
+}
