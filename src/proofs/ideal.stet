@@ -165,10 +165,8 @@ pub proof fn no_volume_in_line(line: Vector, a: Vector, b: Vector, c: Vector) {
 
   claim a.cross(b).dot(c) == 0
 
-  only_zero_has_no_length(line)
   only_zero_has_no_length(line.cross(a))
   only_zero_has_no_length(line.cross(b))
-  volume_along(line, a, b, c)
   prove line.length_squared() * a.cross(b).dot(c) == 0
 }
 
@@ -178,7 +176,6 @@ pub proof fn no_volume_in_plane(normal: Vector, a: Vector, b: Vector, c: Vector)
   claim a.cross(b).dot(c) == 0
 
   volume_along(normal, a, b, c)
-  prove normal.length_squared() * a.cross(b).dot(c) == 0
 }
 
 proof fn only_zero_has_no_length(a: Vector) {
