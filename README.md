@@ -52,25 +52,59 @@ in any one unit.
 for a wrong option or an unreadable file, and 3 if the report couldn't be written.
 
 A ball with 100,000 corners takes about 3 seconds and 230 MB. The worst case is quadratic: a rim of
-100,000 corners around as many points that barely stick out takes over a minute.
+50,000 corners around a low, curved ridge of as many takes about half a minute.
 
 ## How far to trust it
 
-**Proved,** for any face and center, with no rounding:
-- A pose is stable exactly when the center is strictly inside every edge of its face. It's unstable
-  exactly when the center is beyond one, and otherwise it's balanced.
-- A pose's tipping slope is that of its weakest edge, and its tipping edges are all those that tie.
-- A pose survives a slope exactly when it's stable and the slope is less than its tipping slope.
-- A pose is approved exactly when there are slopes and it survives them all.
+The proofs cover every product and use no rounding. They're about the runs that finish: that a good
+product gets a report at all is only tested.
+
+**Proved, of a hull that passes the checks below:**
+- No given point sticks out past a face. A face's corners are given points, under their own numbers,
+  and lie in its plane.
+- A face's edges close up, and each edge's neighbor has that same edge, running the other way.
+- The edges run counterclockwise around every point in the face's plane.
+- A product is refused as flat only if all its points are in one plane. One that isn't flat is
+  refused exactly when its center is outside a face or in the plane of one.
+
+**Proved, of a pose:**
+- It's stable exactly when the center is strictly inside every edge of its face. It's unstable
+  exactly when the center is beyond one, and otherwise it's balanced. It lists just the edges that
+  the center is beyond, or balanced on.
+- Its tipping slope is that of its weakest edge, and its tipping edges are all those that tie, once
+  each. At that slope, some heading really does bring the center over the edge.
+- It survives a slope exactly when it's stable and the slope is less than its tipping slope.
+- It's approved exactly when there are slopes and it survives them all.
 - An approved pose can't topple: on any listed slope or a gentler one, however it's turned, its
   weight holds it back from every edge.
 
-**Only tested:**
-- Building the hull, merging its flat faces and finding the face across each edge. These are compared
-  with a search of every plane. The proofs above take the faces as given.
-- Reading the product and the slopes. Grades and 0°, 30°, 45° and 60° are exact. Other degrees are
-  rounded up by less than 10⁻¹¹ of a degree, so rounding can refuse a pose but not approve one.
-- The report, including the degrees that it shows.
+**Proved, of a slope as you type it:** a grade, and 0°, 30°, 45° and 60°, are judged as exactly that
+angle, uphill or down. Other degrees are checked, as below.
 
-**Checked on every run:** that the center is strictly inside the hull, and that every edge has a
-face on its other side.
+**Proved, of the report:**
+- Each face has one entry, among the stable, the balanced or the unstable ones as its pose says,
+  with its own edges and corners. "Falls onto" names the neighbor across the tipping edge, and marks
+  it if it isn't stable.
+- Each slope's row names just the poses that survive it, and the last line just the approved ones.
+- When the exit code is 0, what was printed is the report on the product and the slopes that were
+  read.
+
+**Checked on every run.** If one of these failed, it would be a bug, and `rests` would stop with
+exit code 101 and no report.
+- As the hull grows, each edge that it grows from bends inward, and every edge has a face on its
+  other side.
+- The hull has at least four faces, and no edge is listed twice in one direction. Every outline
+  turns left at each corner, and no edge has the same plane on both sides.
+- Degrees that can't be held exactly were rounded up, so rounding can refuse a pose but not approve
+  one. The check uses whole numbers, and takes 30 decimal places of π and the sine's series on
+  trust.
+
+**Only tested:**
+- That no face is missing, that a flat side is only one face, how the faces are ordered, and that a
+  repeated corner goes by its first number. These are compared with a search of every plane: on
+  small grids, on cartons with nearly flat sides, and on points scattered over all 64 bits.
+- Reading the product's file, and splitting the command line into options.
+- That degrees are rounded up by less than 10⁻¹¹ of a degree, and that the degrees shown are rounded
+  down. Both are compared with angles that are worked out another way, including all 9,000 that a
+  report can show.
+- Laying the report's entries and rows out in tables, under their headings.
