@@ -20,6 +20,10 @@ test "only corners are numbered, and every number is read as it's written" (
   expect parse(lines.join("")) == Product(corners, Point(1, 1, 1))
 }
 
+test "a corner isn't lost after a comment that ends with a lone CR" {
+  expect parse("center 1 1 -1\n{tetrahedron}# The foot\rcorner 1 1 1\n").faces.size == 6
+}
+
 test "a bad line is reported by its number" {
   expect parse("\n{each("1 2 3", "corner 1 2", "center 1 2 3 4", "edge 1 2 3")}") fails BadLine {
     number: 2,
