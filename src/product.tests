@@ -20,6 +20,34 @@ test "only corners are numbered, and every number is read as it's written" (
   expect parse(lines.join("")) == Product(corners, Point(1, 1, 1))
 }
 
+// Every line break that Unicode has.
+table LineBreak       | written: Str {
+  line_feed           | "\n"
+  windows             | "\r\n"
+  carriage_return     | "\r"
+  vertical_tab        | "\u{b}"
+  form_feed           | "\u{c}"
+  next_line           | "\u{85}"
+  line_separator      | "\u{2028}"
+  paragraph_separator | "\u{2029}"
+}
+
+data LineEnd { has_comment: Bool, line_break: LineBreak }
+
+test "every line is read and counted, however the lines end" (ends: [LineEnd; 9]) {
+  corners = box(2, 2, 2)
+  lines = corners.map(point => "corner {point.x} {point.y} {point.z}") + ["center 1 1 1"]
+  var text = ""
+  for at, end in ends {
+    text.add(lines[at])
+    if end.has_comment { text.add(" # measured at 20°") }
+    text.add(end.line_break.written)
+  }
+
+  expect parse(text) == Product(corners, Point(1, 1, 1))
+  expect parse("{text}oops") fails BadLine { number: 10, problem: :not_a_point }
+}
+
 test "a corner isn't lost after a comment that ends with a lone CR" {
   expect parse("center 1 1 -1\n{tetrahedron}# The foot\rcorner 1 1 1\n").faces.size == 6
 }
