@@ -21,6 +21,7 @@
 6. An approved pose doesn't topple on any listed slope, whichever way it's turned on the belt.
 
 ## Other rules
+- A line, and any comment on it, ends at any of Unicode's line breaks, such as LF, CR LF or CR.
 - A negative slope is a decline, and is judged as the same incline is.
 - With no slopes, the report has no verdict.
 - A point that's inside the hull, or partway along an edge or on a face, keeps its number but isn't

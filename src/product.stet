@@ -1,4 +1,5 @@
 // Reads a product: a line `corner X Y Z` for each corner point, and one line `center X Y Z`.
+import unicode
 import ./hull { Face }
 import ./mesh
 import ./space { Point }
@@ -49,7 +50,7 @@ pub fn Product.new(corners: [Point], center: Point) -> Product {
 
 pub fn parse(text: Str) -> Product {
   var corners = List<Point>(), center: Point? = none
-  for index, line in text.trim_prefix(byte_order_mark).lines() {
+  for index, line in lines_of(text) {
     number = index + 1
     match parse_line(line) catch problem { fail BadLine { number, problem } } {
       :blank => {}
@@ -62,7 +63,13 @@ pub fn parse(text: Str) -> Product {
   Product(corners, center else fail BadShape.no_center)
 }
 
-const byte_order_mark = "\u{feff}"
+// `lines` drops a byte order mark, but only splits at LF and CR LF. A comment mustn't run on past
+// any other line break either, or it would hide a corner.
+fn lines_of(text: Str) -> List<Str> {
+  text.lines().flat_map(line => unicode.split_where(line, is_line_break))
+}
+
+fn is_line_break(c: Char) -> Bool { c is '\n'..='\r' | '\u{85}' | '\u{2028}' | '\u{2029}' }
 
 type Line = blank | corner(Point) | center(Point)
 
