@@ -1,3 +1,4 @@
+import math { tau }
 import random
 import ./hull { Edge, Face }
 import ./pose { Pose }
@@ -105,4 +106,22 @@ test "the printed report matches a model on a measured carton" (
 ) {
   var rng = random.new(seed)
   expect_the_model_report(Product(shapes.measured_carton(edit rng, unit), Point(3, -2, 1)), grades)
+}
+
+// A cone whose base is nearly round, with a radius of a million. It leans by twice `reach`, so that
+// its center is `reach` away from the middle of its base.
+fn leaning_cone(sides: Int, reach: Int) -> Product {
+  var corners = List.filled_by(sides, i => {
+    turn = tau * F64(i) / F64(sides)
+    Point(millionths(turn.cos()) - reach, millionths(turn.sin()), -1_000_000)
+  })
+
+  corners.push(Point(reach, 0, 1_000_000))
+  Product(corners, Point(0, 0, 0))
+}
+
+fn millionths(ratio: F64) -> Int { (ratio * 1e6).to_int() else panic("a sine is at most 1") }
+
+test "a leaning cone's report takes less than 100 bytes for each side" {
+  expect write(leaning_cone(1000, 3_000_000), []).size < 100_000
 }
