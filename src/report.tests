@@ -85,9 +85,17 @@ fn or_none(names: Str) -> Str {
   if names.is_empty() { " none" } else { names }
 }
 
+// One face mustn't widen the rows of the others, or the report could grow as the square of the
+// product. So no line may have more padding than fits on a screen.
 fn expect_the_model_report(item: Product, grades: [i8]) {
   slopes = grades.map(grade => Slope.read("{grade}%") else panic("that's a slope"))
-  printed = write(item, slopes).lines().map(line => "{line.words().list().join(" ")}\n").join("")
+  var printed = ""
+  for line in write(item, slopes).lines() {
+    unpadded = line.words().list().join(" ")
+    expect line.size - unpadded.size < 80
+    printed.add("{unpadded}\n")
+  }
+
   expect printed == model_report(item, slopes)
 }
 
@@ -121,6 +129,17 @@ fn leaning_cone(sides: Int, reach: Int) -> Product {
 }
 
 fn millionths(ratio: F64) -> Int { (ratio * 1e6).to_int() else panic("a sine is at most 1") }
+
+type Sides = Int where 3 <= it <= 200
+type Reach = Int where 0 <= it <= 12  // In quarters of the radius.
+
+test "the printed report matches a model on a cone with many sides, however it leans" (
+  sides: Sides,
+  reach: Reach,
+  grades: [i8; 2],
+) {
+  expect_the_model_report(leaning_cone(sides, 250_000 * reach), grades)
+}
 
 test "a leaning cone's report takes less than 100 bytes for each side" {
   expect write(leaning_cone(1000, 3_000_000), []).size < 100_000
