@@ -28,4 +28,5 @@
   listed. A repeated corner goes by its first number.
 - Faces are numbered in order of their lists of corners.
 - A face that a pose falls onto is marked if it's balanced or unstable.
+- An unstable face lists its edges four to a row, and goes on in the rows below.
 - A product is refused if it's flat, or if its center is outside the hull or on its surface.

@@ -43,6 +43,12 @@ fn landing(faces: [Face], poses: [Pose], from: Size, edge: Edge) -> Text {
   panic("an edge joins two faces")
 }
 
+fn model_rows(name: Str, edges: [Edge], corners: Str) -> Text {
+  var lines = edges.chunks(4).map(group => group.map(ends).join(", "))
+  lines[0] = "{name} {lines[0]} {corners}"
+  lines.join("\n") + "\n"
+}
+
 fn model_section(title: Str, headings: Str, rows: Str) -> Text {
   if rows.is_empty() { "{title}: none\n\n" } else { "{title}:\n{headings}\n{rows}\n" }
 }
@@ -56,8 +62,8 @@ fn model_report(item: Product, slopes: [Slope]) -> Text {
     name = "F{at + 1}"
     corners = face.edges.map(edge => "{edge.start.number}").join(" ")
     match poses[at] {
-      :balanced(edges) => balanced.add("{name} {edges.map(ends).join(", ")} {corners}\n")
-      :unstable(edges) => unstable.add("{name} {edges.map(ends).join(", ")} {corners}\n")
+      :balanced(edges) => balanced.add(model_rows(name, edges, corners))
+      :unstable(edges) => unstable.add(model_rows(name, edges, corners))
       :stable(tipping) => {
         falls = tipping.edges.map(edge => "{ends(edge)} {landing(item.faces, poses, at, edge)}")
         stable.add("{name} {tipping.slope.floor_degrees()}° {falls[0]} {corners}\n")
@@ -143,4 +149,13 @@ test "the printed report matches a model on a cone with many sides, however it l
 
 test "a leaning cone's report takes less than 100 bytes for each side" {
   expect write(leaning_cone(1000, 3_000_000), []).size < 100_000
+}
+
+test "a long list of edges goes on in the rows below" {
+  expected = """
+    Face  Center is beyond edge    Corners
+    F2    1-16, 16-15, 15-14, 4-3  1 16 15 14 13 12 11 10 9 8 7 6 5 4 3 2
+          3-2, 2-1
+    """
+  expect write(leaning_cone(16, 2_000_000), []).contains(expected)
 }

@@ -16,6 +16,9 @@ pub fn Survey.new(item: Product) -> Survey {
 
 pub type Row = List<Text>
 
+// Every row of a table is padded to its widest cell, so only the last column may hold a long list.
+const edges_per_row = 4
+
 // The rows that describe the face at one position.
 pub data Entry { at: Size, rows: List<Row> }
 
@@ -67,12 +70,27 @@ spec fn Survey.is_described(self, at: Size, rows: [Row]) -> Bool {
           and rows[i][2] == name_of_edge(edge)
           and @names_landing(rows[i][3], edge)
       }
-    :balanced(edges) | :unstable(edges) => rows.size == 1
+    :balanced(edges) | :unstable(edges) => rows.size > 0
       and rows[0].size == 3
       and rows[0][0] == name_of_face(at)
-      and rows[0][1] == edges.map(edge => name_of_edge(edge)).join(", ")
       and rows[0][2] == names_of_corners(@faces[at])
+      and edges.size <= rows.size * edges_per_row
+      and every i, row in rows {
+        row.size >= 2
+          and (i == 0 or row[0] == "")
+          and names_edges_from(row[1], edges, i * edges_per_row)
+      }
   }
+}
+
+spec fn names_edges_from(cell: Str, edges: [Edge], first: Int) -> Bool {
+  opaque
+
+  0 <= first < edges.size
+    and cell
+      == edges[first..min(first + edges_per_row, edges.size)]
+        .map(edge => name_of_edge(edge))
+        .join(", ")
 }
 
 spec fn Survey.names_landing(self, cell: Str, edge: Edge) -> Bool {
@@ -132,10 +150,24 @@ fn Survey.rows(self, at: Size) -> List<Row> {
 
   match @poses[at] {
     :stable(tipping) => @stable_rows(at, tipping)
-    :balanced(edges) | :unstable(edges) => [
-      [face_name(at), edge_names(edges), corner_names(@faces[at])],
-    ]
+    :balanced(edges) | :unstable(edges) => @unsteady_rows(at, edges)
   }
+}
+
+// The edges take as many rows as they need, and only the first row describes the face.
+fn Survey.unsteady_rows(self, at: Size, edges: [Edge]) -> List<Row> {
+  proved require at < @poses.size
+    and (@poses[at] is :balanced(listed) | :unstable(listed))
+    and listed == edges
+
+  claim @is_described(at, result)
+
+  var rows: List<Row> = [[face_name(at), edge_names_from(edges, 0), corner_names(@faces[at])]]
+  for i in 1..edges.size.ceil_div(edges_per_row) {
+    rows.push(["", edge_names_from(edges, i * edges_per_row)])
+  }
+
+  rows
 }
 
 // Each edge that ties gets a row, and only the first of them describes the face.
@@ -194,10 +226,12 @@ fn edge_name(edge: Edge) -> Text {
   "{edge.start.number}-{edge.end.number}"
 }
 
-fn edge_names(edges: [Edge]) -> Text {
-  claim result == edges.map(edge => name_of_edge(edge)).join(", ")
+fn edge_names_from(edges: [Edge], first: Size) -> Text {
+  require first < edges.size
 
-  edges.map(edge_name).join(", ")
+  claim names_edges_from(result, edges, first)
+
+  edges[first..].first_items(edges_per_row).map(edge_name).join(", ")
 }
 
 fn corner_names(face: Face) -> Text {

@@ -47,6 +47,12 @@ def drum():
             yield math.cos(math.tau * i / sides), math.sin(math.tau * i / sides), z
 
 
+def leaning_cone():
+    yield 6, 0, 3
+    for i in range(COUNT):
+        yield math.cos(math.tau * i / COUNT) - 2, math.sin(math.tau * i / COUNT), -1
+
+
 def barely_domed_cone():
     golden_angle = math.pi * (3 - math.sqrt(5))
     count = COUNT // 2
@@ -65,6 +71,10 @@ assert result == (2 * COUNT - 4, "Approved for this conveyor: none"), result
 # Each end of the drum is one face, and it stays put only on those.
 result = run(drum(), "--slope", "1", "--slope", "44.9")
 assert result == (COUNT // 2 + 2, "Approved for this conveyor: F2 F4"), result
+
+# The center is beyond a third of the base's edges, and the sides near those are unstable too.
+result = run(leaning_cone(), "--slope", "1")
+assert result == (COUNT + 1, "Approved for this conveyor: none"), result
 
 # The lid rises by 1,000 units in 10^12, so it has many faces that are very nearly one.
 faces, verdict = run(barely_domed_cone(), "--slope", "89")
