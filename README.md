@@ -51,8 +51,8 @@ in any one unit.
 **The exit code** is 0 for a report, even if no pose is approved, 1 for a mistake in the product, 2
 for a wrong option or an unreadable file, and 3 if the report couldn't be written.
 
-A ball with 100,000 corners takes about 3 seconds and 230 MB. The worst case is quadratic: a rim of
-50,000 corners around a low, curved ridge of as many takes about half a minute.
+A ball with 100,000 corners takes about 4 seconds and 230 MB, and is the slowest shape of that size
+that has been tried.
 
 ## How far to trust it
 

@@ -1,7 +1,11 @@
-// Wraps points in a convex surface of triangles, by the Quickhull method: start with a tetrahedron,
-// and stretch it over the farthest outside point until none is left outside.
+// Wraps points in a convex surface of triangles: start with a tetrahedron, and stretch it over one
+// outside point at a time until none is left outside.
+//
+// The points take their turns in a shuffled order, for which the expected work is n log n on any
+// shape (Clarkson and Shor). Taking the farthest point first, as Quickhull does, can cost n³.
 part proofs/mesh
 
+import random
 import ./ideal
 import ./sieve
 import ./space { Plane, Point }
@@ -114,6 +118,7 @@ pub fn wrap(points: [Point]) -> Mesh {
   var builder = Builder {
     points,
     distinct: first_positions(points),
+    turns: shuffled_turns(points.size),
     mesh: Mesh { by_edge: Map() },
     outside: Map(),
   }
@@ -139,6 +144,13 @@ fn first_positions(points: [Point]) -> List<Size> {
   }
 
   positions.values()
+}
+
+// The seed is fixed, so that every run on a product does the same work.
+fn shuffled_turns(count: Size) -> List<Size> {
+  var turns = List.filled_by(count, at => Size(at)), rng = random.new(0)
+  rng.shuffle(edit turns)
+  turns
 }
 
 fn tetrahedron(points: [Point]) -> [Triangle; 4] {
@@ -170,11 +182,12 @@ fn tetrahedron(points: [Point]) -> [Triangle; 4] {
 type Builder {
   points: [Point],
   distinct: List<Size>,  // The first position of each point.
+  turns: List<Size>,     // When the point at each position has its turn.
   mesh: Mesh,
   // All the points that are above each triangle, in order. A triangle with none is left out.
   outside: Map<Triangle, List<Size>>,
   // The triangles that are yet to be looked at. Some may have been removed since.
-  pending: Deque<Triangle> = Deque(),
+  pending: Heap<Pending> = Heap(),
 }
   claim every triangle, above in @outside { are_all_above(above, triangle, @points, @distinct) }
   claim every triangle: Triangle {
@@ -182,7 +195,14 @@ type Builder {
       are_all_above([], triangle, @points, @distinct)
     }
   }
-  claim every triangle, _ in @outside { @pending.items().has(triangle) }
+  claim every triangle, _ in @outside {
+    any waiting in @pending.items() { waiting.triangle == triangle }
+  }
+
+// A triangle waits for the earliest turn of the points above it.
+data Pending { triangle: Triangle, turn: Size }
+
+fn is_sooner(a: Pending, b: Pending) -> Bool { a.turn < b.turn }
 
 // `listed` has just those of the positions whose points are above the triangle.
 spec fn are_all_above(
@@ -213,8 +233,8 @@ fn Builder.add(edit self, triangle: Triangle, take above: List<Size>) {
 
   @mesh.add(triangle)
   if above.is_empty() { return }
+  @pending.push(Pending { triangle, turn: @turns[earliest(above, @turns)] }, is_sooner)
   @outside[triangle] = above
-  @pending.push_back(triangle)
 }
 
 fn Builder.remove(edit self, triangle: Triangle) {
@@ -222,7 +242,7 @@ fn Builder.remove(edit self, triangle: Triangle) {
   _ = @outside.swap_remove(triangle)
 }
 
-// Returns a triangle that has points above it, and the highest of those.
+// Returns the outside point whose turn is next, with a triangle that it's above.
 fn Builder.next_outside(edit self) -> (Triangle, Size)? {
   claim if result is none { @outside.is_empty() }
   claim if result is some((triangle, apex)) {
@@ -230,25 +250,16 @@ fn Builder.next_outside(edit self) -> (Triangle, Size)? {
   }
 
   loop {
-    triangle = try @pending.first()
-    if @outside.get(triangle) is some(above) {
-      return (triangle, highest(triangle.plane(@points), @points, above))
-    }
-
-    _ = @pending.pop_front()
+    triangle = try @pending.peek()?.triangle
+    if @outside.get(triangle) is some(above) { return (triangle, earliest(above, @turns)) }
+    @pending.pop(is_sooner)
   }
 }
 
-// Of several that tie, this returns the first.
-fn highest(plane: Plane, points: [Point], candidates: [Size]) -> Size {
+fn earliest(candidates: [Size], turns: [Size]) -> Size {
   claim candidates.has(result)
 
-  var best = candidates[0]
-  for candidate in candidates[1..] {
-    if plane.normal.dot(points[best].to(points[candidate])).sign() > 0 { best = candidate }
-  }
-
-  best
+  candidates.min_by(at => turns[at]) else panic("a pending triangle has a point above it")
 }
 
 // Replaces all the triangles that the apex is above, of which `first` is one, with a cone from
