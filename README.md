@@ -63,7 +63,7 @@ product gets a report at all is only tested.
 - No given point sticks out past a face. A face's corners are given points, under their own numbers,
   and lie in its plane.
 - A face's edges close up, and each edge's neighbor has that same edge, running the other way.
-- The edges run counterclockwise around every point in the face's plane.
+- The edges run counterclockwise around every given point in the face's plane.
 - A product is refused as flat only if all its points are in one plane. One that isn't flat is
   refused exactly when its center is outside a face or in the plane of one.
 
@@ -107,4 +107,5 @@ exit code 101 and no report.
 - That degrees are rounded up by less than 10⁻¹¹ of a degree, and that the degrees shown are rounded
   down. Both are compared with angles that are worked out another way, including all 9,000 that a
   report can show.
-- Laying the report's entries and rows out in tables, under their headings.
+- Laying the report's entries and rows out in tables, under their headings, with little padding.
+- That awkward shapes take less than three times as long as a ball with as many corners.
