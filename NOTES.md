@@ -1,14 +1,7 @@
 # Notes
 
 ## Open questions about the spec
-- **Which way does the product face on the belt?** The spec doesn't say, so the worst heading is
-  assumed: a pose passes a slope only if it stands however it's turned. Guides that hold one heading
-  could make a refused pose safe.
-- **Does a pose pass a slope that's exactly its tipping slope?** No. The center is then over an edge,
-  which the spec doesn't count as stable.
-- **What unit is a slope in?** Degrees, or a grade if it ends with `%`.
-- **Is "the face it would fall onto" where the product ends up?** It's taken to be the first face
-  that it lands on, across the tipping edge. Whether it rolls further depends on its speed.
+None.
 
 ## Rules that must always hold
 1. The faces are the product's real outside: no corner sticks out past one, and a flat side is one
@@ -19,8 +12,16 @@
 4. The face that a pose falls onto is the one on the other side of its tipping edge.
 5. A pose is approved only if it passes every listed slope.
 6. An approved pose doesn't topple on any listed slope, whichever way it's turned on the belt.
+7. On any listed slope, however it's turned and whichever of its faces it lies on, an approved side
+   has the plumb line from the center strictly inside its rim. Rounding never approves a side.
+8. Every stable pose is in exactly one side, and no face is in two.
+9. Allowing rocking never loses an approval: if a pose is approved without it, its side is approved
+   with it.
 
 ## Other rules
+- The worst heading counts: a pose or a side passes a slope only if it stands however it's turned.
+- A slope that's exactly the tipping slope fails.
+- "Falls onto" is the first face that's hit, or its side. The report doesn't follow the roll.
 - A line, and any comment on it, ends at any of Unicode's line breaks, such as LF, CR LF or CR.
 - A negative slope is a decline, and is judged as the same incline is.
 - With no slopes, the report has no verdict.
@@ -30,3 +31,20 @@
 - A face that a pose falls onto is marked if it's balanced or unstable.
 - An unstable face lists its edges four to a row, and goes on in the rows below.
 - A product is refused if it's flat, or if its center is outside the hull or on its surface.
+
+With `--rock ANGLE`:
+- ANGLE is written like a slope, from 0° to 10°. Any other value, or a second one, is a wrong option.
+- Stable poses start groups in order of the center's height, lowest first, with ties by face number.
+  A group takes every untaken face that leans at most ANGLE from its starting face, and is joined to
+  that through such faces. A lean is compared with ANGLE exactly.
+- A group tips at its reach less its greatest lean. Its reach is the smallest angle, seen from the
+  center, between straight down on the starting face and any point on its rim.
+- A group is a side only if it tips at a strictly steeper slope than each of its stable faces.
+  Otherwise each of those is a side by itself, and its other faces stay taken but are in no side.
+- Sides are numbered in order of their lowest faces, and list their faces by number.
+- Every rim edge that holds a point at the reach gets a row, in order of the faces and then as each
+  face's corners run.
+- "Tips at" is rounded down and "Rocks by" up, from the exact angles. A side of one face shows the
+  same slope as its pose.
+- A side that falls onto a face that's in no side names that face, marked as balanced or unstable.
+- The belt slopes and the last line name sides instead of poses.
