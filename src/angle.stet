@@ -87,9 +87,15 @@ pub fn of_degrees(degrees: Degrees) -> Angle {
   claim result.is_at_least(degrees)
 
   angle = estimate(degrees)
-  is_exact = degrees == 0 or degrees == 30 or degrees == 45 or degrees == 60
-  if not is_exact and angle.is_below(just_above(degrees)) { panic("degrees are rounded up") }
+  if not is_exact(degrees) and angle.is_below(just_above(degrees)) {
+    panic("degrees are rounded up")
+  }
+
   angle
+}
+
+pub fn is_exact(degrees: Degrees) -> Bool {
+  degrees == 0 or degrees == 30 or degrees == 45 or degrees == 60
 }
 
 fn just_above(degrees: Degrees) -> Angle {
