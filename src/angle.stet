@@ -11,6 +11,14 @@ pub type Amount = Decimal(9)
 pub type Degrees = Amount where 0 <= it < 90
 pub type Hundredths = Decimal(2)
 
+// An angle as the user types it. A grade is a rise for a run of 100.
+pub type Typed = degrees(Amount) | grade(Amount)
+
+pub fn read(text: Str) -> Typed? {
+  if text.strip_suffix("%") is some(number) { return :grade(try Amount.read(number)) }
+  :degrees(try Amount.read(text.trim_suffix("°")))
+}
+
 pub spec fn Angle.value(self) -> ideal.Angle {
   ideal.Angle {
     opposite_squared: @opposite_squared.value(),
@@ -67,6 +75,11 @@ pub fn of_gradient(rise: Int, run: Int) -> Angle {
   claim result.value() == ideal.gradient(rise, run)
 
   of_squares(i128(rise) * rise, i128(run) * run)
+}
+
+pub fn of_grade(grade: Amount) -> Angle {
+  run: Amount = 100
+  of_gradient(grade.units, run.units)
 }
 
 // Of the angles that a decimal can name, only these four can be held exactly (Niven's theorem), so

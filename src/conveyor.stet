@@ -36,15 +36,14 @@ pub Slope is FromText {
       }
     }
 
-    if text.strip_suffix("%") is some(number) {
-      grade = try Amount.read(number)
-      run: Amount = 100
-      return Slope { label: "{shortest(grade)}%", angle: angle.of_gradient(grade.units, run.units) }
+    match try angle.read(text) {
+      :grade(grade) => Slope { label: "{shortest(grade)}%", angle: angle.of_grade(grade) }
+      :degrees(degrees) if -90 < degrees < 90 => Slope {
+        label: "{shortest(degrees)}°",
+        angle: angle.of_degrees(degrees.abs()),
+      }
+      :degrees(_) => none
     }
-
-    degrees = try Amount.read(text.trim_suffix("°"))
-    if not -90 < degrees < 90 { return none }
-    Slope { label: "{shortest(degrees)}°", angle: angle.of_degrees(degrees.abs()) }
   }
 }
 
