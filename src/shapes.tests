@@ -46,3 +46,9 @@ pub fn measured_carton(edit rng: random.Rng, unit: Unit) -> List<Point> {
 
   points
 }
+
+// A prism along y, whose ends have an outline of (x, z). Corners 1 to n are on the near end.
+pub fn prism(outline: [(Int, Int)], half_length: Int) -> List<Point> {
+  outline.map(((x, z)) => Point(x, -half_length, z))
+    + outline.map(((x, z)) => Point(x, half_length, z))
+}
