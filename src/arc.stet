@@ -30,6 +30,28 @@ pub fn Arc.is_below(self, other: Arc) -> Bool {
   mine.compare(theirs) > 0
 }
 
+pub fn smallest(arcs: [Arc]) -> Arc {
+  require not arcs.is_empty()
+
+  var least = 0
+  for at in 1..arcs.size {
+    if arcs[at].is_below(arcs[least]) { least = at }
+  }
+
+  arcs[least]
+}
+
+pub fn largest(arcs: [Arc]) -> Arc {
+  require not arcs.is_empty()
+
+  var most = 0
+  for at in 1..arcs.size {
+    if arcs[most].is_below(arcs[at]) { most = at }
+  }
+
+  arcs[most]
+}
+
 // Returns -1, 0 or 1, as a + b is less than, equal to or more than `total`. Neither a nor b may be
 // over 90°.
 pub fn compare_sum(a: Arc, b: Arc, total: Arc) -> Int {

@@ -123,7 +123,7 @@ fn side_of(face: Face, edge: Edge, center: Point) -> Int {
   face.plane.normal.dot(pivot_plane(edge, center).normal).sign()
 }
 
-fn slope_over(face: Face, edge: Edge, center: Point) -> Angle {
+pub fn slope_over(face: Face, edge: Edge, center: Point) -> Angle {
   claim result.value() == tipping_slope(face, edge, center)
 
   (down, pivot) = (face.plane.normal, pivot_plane(edge, center).normal)
