@@ -52,3 +52,25 @@ pub fn prism(outline: [(Int, Int)], half_length: Int) -> List<Point> {
   outline.map(((x, z)) => Point(x, -half_length, z))
     + outline.map(((x, z)) => Point(x, half_length, z))
 }
+
+// Returns the points of a thin pebble around the origin, whose many faces lean only a little from
+// each other. On so coarse a grid, heights and angles often tie, and a mirrored one always has
+// ties.
+pub fn pebble(edit rng: random.Rng) -> List<Point> {
+  var points: List<Point> = [
+    Point(0, 0, -1),
+    Point(0, 0, 1),
+    Point(9, 0, 0),
+    Point(-9, 9, 0),
+    Point(-9, -9, 0),
+  ]
+  (width, depth, is_mirrored) = (10 + 10 * rng.below(30), 1 + rng.below(300), rng.below(2) == 0)
+  for _ in 0..4 + rng.below(16) {
+    (x, y) = (rng.below(9) - 4, rng.below(9) - 4)
+    z = (32 + depth - x * x - y * y - rng.below(3)) * if rng.below(4) == 0 { 1 } else { -1 }
+    points.push(Point(width * x, width * y, z))
+    if is_mirrored { points.push(Point(-width * x, width * y, z)) }
+  }
+
+  points
+}
