@@ -2,7 +2,7 @@
 import unicode
 import ./conveyor { Slope }
 import ./product { Product }
-import ./survey { Entry, Findings, Row, Survey }
+import ./survey { Entry, Findings, Row, Survey, Verdict }
 
 pub fn write(item: Product, slopes: [Slope]) -> Text {
   claim if slopes.size > 0 {
@@ -13,8 +13,15 @@ pub fn write(item: Product, slopes: [Slope]) -> Text {
     )
   }
 
-  Findings { stable, balanced, unstable, survivors, approved } = Survey(item).findings(slopes)
-  var text = [
+  poses = Survey(item)
+  var text = face_tables(poses.findings())
+  add_verdict(edit text, "Poses that survive", poses.verdict(slopes))
+  text
+}
+
+fn face_tables(take findings: Findings) -> Text {
+  Findings { stable, balanced, unstable } = take findings
+  [
     section(
       "Stable poses",
       ["Face", "Tips at", "Over edge", "Falls onto", "Corners"],
@@ -23,10 +30,14 @@ pub fn write(item: Product, slopes: [Slope]) -> Text {
     section("Balanced exactly on an edge", ["Face", "On edge", "Corners"], all_rows(balanced)),
     section("Unstable faces", ["Face", "Center is beyond edge", "Corners"], all_rows(unstable)),
   ].join("\n")
-  if slopes.is_empty() { return text }
-  text.add("\n{section("Belt slopes", ["Slope", "Poses that survive"], survivors)}")
+}
+
+// With no slopes, there's no verdict.
+fn add_verdict(edit text: Text, heading: Str, take verdict: Verdict) {
+  Verdict { survivors, approved } = take verdict
+  if survivors.is_empty() { return }
+  text.add("\n{section("Belt slopes", ["Slope", heading], survivors)}")
   text.add("\nApproved for this conveyor: {approved}\n")
-  text
 }
 
 fn all_rows(take entries: List<Entry>) -> List<Row> {

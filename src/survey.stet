@@ -22,26 +22,31 @@ const edges_per_row = 4
 // The rows that describe the face at one position.
 pub data Entry { at: Size, rows: List<Row> }
 
-pub data Findings {
-  stable: List<Entry>,
-  balanced: List<Entry>,
-  unstable: List<Entry>,
-  survivors: List<Row>,  // Each slope, and the poses that survive it.
-  approved: Text,
-}
+pub data Findings { stable: List<Entry>, balanced: List<Entry>, unstable: List<Entry> }
 
-pub fn Survey.findings(self, slopes: [Slope]) -> Findings {
+pub fn Survey.findings(self) -> Findings {
   claim @lists(result.stable, standing => standing is :stable(_))
   claim @lists(result.balanced, standing => standing is :balanced(_))
   claim @lists(result.unstable, standing => standing is :unstable(_))
-  claim result.survivors.size == slopes.size
-  claim every i, slope in slopes { @names_survivors(result.survivors[i], slope) }
-  claim result.approved == @names_where(standing => conveyor.approves(standing, slopes))
 
   Findings {
     stable: @entries_where(standing => standing is :stable(_)),
     balanced: @entries_where(standing => standing is :balanced(_)),
     unstable: @entries_where(standing => standing is :unstable(_)),
+  }
+}
+
+pub data Verdict {
+  survivors: List<Row>,  // Each slope, and what survives it.
+  approved: Text,
+}
+
+pub fn Survey.verdict(self, slopes: [Slope]) -> Verdict {
+  claim result.survivors.size == slopes.size
+  claim every i, slope in slopes { @names_survivors(result.survivors[i], slope) }
+  claim result.approved == @names_where(standing => conveyor.approves(standing, slopes))
+
+  Verdict {
     survivors: slopes.map(slope => @slope_row(slope)),
     approved: @faces_where(standing => conveyor.approves(standing, slopes)),
   }
