@@ -3,32 +3,43 @@ import io
 import ./conveyor { Slope }
 import ./product { BadLine, BadShape }
 import ./report
+import ./rock { Rock }
 
 // Lists the faces on which a product can rest, the slope that tips each pose and the face that it
 // would fall onto.
 //
 // FILE has a line "corner X Y Z" for each corner point, and one line "center X Y Z" for the center
 // of mass, in whole units. The report numbers the corners from 1, in the order of their lines.
+//
+// A measured product isn't flat. If a carton's corners are off by a millimeter, each of its sides
+// is two faces that tip at under 1°, though it only rocks from one to the other. With --rock 2,
+// faces that lean by up to 2° count as one side, and the slopes are judged on sides. A larger ANGLE
+// can lower a side's tipping slope.
 data Options {
   file: cli.FileOrDash,  // the product, or - for standard input
   slopes: List<Slope>,   // a belt slope in degrees (12.5) or as a grade (20%)
+  rock: Rock?,           // how far it may rock on one side, written like a slope, from 0° to 10°
 }
 
-Options is cli.Cli { file as "FILE", slopes as "-s --slope SLOPE" }
+Options is cli.Cli {
+  file as "FILE", slopes as "-s --slope SLOPE", rock as "-r --rock ANGLE"
+}
 
 const bad_product: u8 = 1
 const unreadable: u8 = 2
 const output_lost: u8 = 3
 
 fn main() -> u8 {
-  // What's printed is the report on the product that was read, for the slopes that were given.
+  // What's printed is the report on the product that was read, with the options that were given.
   claim if result == 0 {
     any cli.read<Options>(_, _, _, _, _) returned options {
-      any product.parse(_) returned item { io.printed() == report.write(item, options.slopes) }
+      any product.parse(_) returned item {
+        io.printed() == report.write(item, options.slopes, options.rock)
+      }
     }
   }
 
-  options = cli.read<Options>("rests") catch e { return cli.report(e) }
+  options = cli.read<Options>("rests", reject_repeats: true) catch e { return cli.report(e) }
   input = io.reader_or_stdin(options.file.path()).read_all() catch e {
     return io.report(unreadable, "rests: {e}")
   }
@@ -41,7 +52,7 @@ fn main() -> u8 {
     }
   }
 
-  io.with_stdout(add => add(report.write(item, options.slopes))) catch e {
+  io.with_stdout(add => add(report.write(item, options.slopes, options.rock))) catch e {
     return io.report(output_lost, "rests: the report is incomplete: {e}")
   }
 

@@ -1,13 +1,15 @@
 // These tests run the real main on a simulated machine.
 import server/scenarios { CommandResult, run_command }
-import ./shapes { box }
+import ./shapes { box, prism }
 import ./space { Point }
 
 const block: Str = embed "../examples/leaning-block.txt"
 const block_report: Str = embed "../test/leaning-block.out"
+const carton: Str = embed "../examples/measured-carton.txt"
+const carton_report: Str = embed "../test/measured-carton.out"
 
 fn with_tool(scene: fn()) {
-  scenarios.run(main, autostart: false, files: [("block", block)], scene)
+  scenarios.run(main, autostart: false, files: [("block", block), ("carton", carton)], scene)
 }
 
 fn product_file(corners: [Point], center: Point) -> Text {
@@ -106,5 +108,117 @@ test "each mistake has its message and its exit code" with scenarios {
 
     too_steep = run_command("block --slope 90")
     expect too_steep.exit_code == 2 and too_steep.stderr.contains("must be degrees under 90")
+  })
+}
+
+test "a measured carton is only approved if it may rock" with scenarios {
+  with_tool(() => {
+    expect run_command("carton -s 15").stdout.ends_with("\nApproved for this conveyor: none\n")
+    expect run_command("carton --rock 2 --slope 15 --slope -30")
+      == CommandResult { stdout: carton_report }
+  })
+}
+
+// The tables of faces come first, as they are without the option.
+fn expect_sides(input: Str, options: Str, sides: Str) {
+  with_tool(() => {
+    faces = run_command("-", input: input).stdout
+    expect run_command("- {options}", input: input) == CommandResult { stdout: "{faces}\n{sides}" }
+  })
+}
+
+test "sides are listed with no slopes, and can fall onto a face that's in none" with scenarios {
+  sides = """
+    Sides:
+    Side  Tips at  Rocks by  Over edge  Falls onto      Faces
+    S1    0.91°    0.00°     6-1        F4 (unstable)   F1
+    S2    55.68°   0.48°     4-3        S5              F2 F7
+    S3    26.44°   0.01°     5-8        S7              F3 F5
+    S4    0.26°    0.00°     3-6        S6              F6
+    S5    0.99°    0.00°     8-3        F10 (unstable)  F8
+    S6    0.43°    0.00°     6-3        S4              F9
+    S7    0.23°    0.00°     6-8        S8              F11
+    S8    0.47°    0.00°     8-6        S7              F12
+
+    """
+  expect_sides(carton, "-r 0.6", sides)
+}
+
+test "a side takes a balanced face that leans by exactly the angle" with scenarios {
+  corners = prism([(-100, 0), (0, 0), (100, 2), (100, 180), (-100, 180)], 200)
+  sides = """
+    Sides:
+    Side  Tips at  Rocks by  Over edge  Falls onto  Faces
+    S1    21.80°   0.00°     4-5        S5          F1
+    S2    38.65°   0.00°     5-10       S5          F2
+    S3    43.28°   1.15°     8-3        S4          F3 F4
+    S4    38.65°   0.00°     9-4        S5          F5
+    S5    51.34°   0.00°     4-9        S4          F6
+                             10-5       S2
+    S6    21.80°   0.00°     10-9       S5          F7
+
+    Belt slopes:
+    Slope   Sides that survive
+    43°     S3 S5
+    -43.5°  S5
+
+    Approved for this conveyor: S5
+
+    """
+  expect_sides(product_file(corners, Point(0, 0, 100)), "--rock 2% --slope 43 --slope -43.5", sides)
+}
+
+test "a group that would tip sooner than its stable face isn't a side" with scenarios {
+  corners = prism([(-40, 0), (2, 0), (8, 1), (8, 200), (-40, 200)], 60)
+  sides = """
+    Sides:
+    Side  Tips at  Rocks by  Over edge  Falls onto     Faces
+    S1    7.59°    0.00°     3-4        S4             F1
+    S2    56.30°   0.00°     1-5        S1             F2
+                             10-6       S6
+    S3    1.14°    0.00°     7-2        F4 (unstable)  F3
+    S4    82.40°   0.00°     8-9        S6             F5
+                             4-3        S1
+    S5    4.57°    0.00°     4-9        S4             F6
+    S6    7.59°    0.00°     9-8        S4             F7
+
+    Belt slopes:
+    Slope  Sides that survive
+    1°     S1 S2 S3 S4 S5 S6
+    2°     S1 S2 S4 S5 S6
+
+    Approved for this conveyor: S1 S2 S4 S5 S6
+
+    """
+  expect_sides(product_file(corners, Point(0, 0, 100)), "--rock 10 --slope 1 --slope 2", sides)
+}
+
+test "with no rocking allowed, each stable pose is a side" with scenarios {
+  sides = """
+    Sides:
+    Side  Tips at  Rocks by  Over edge  Falls onto     Faces
+    S1    27.11°   0.00°     4-5        S4             F1
+    S2    33.69°   0.00°     7-2        S3             F3
+    S3    11.30°   0.00°     2-7        S2             F4
+    S4    39.80°   0.00°     4-9        F5 (balanced)  F6
+    S5    22.73°   0.00°     10-9       S4             F7
+
+    Belt slopes:
+    Slope  Sides that survive
+    10°    S1 S2 S3 S4 S5
+    -25°   S1 S2 S4
+    70%    S4
+
+    Approved for this conveyor: S4
+
+    """
+  expect_sides(block, "--rock 0 --slope 10 --slope -25 --slope 70%", sides)
+}
+
+test "an angle that's out of range or given twice is a wrong option" with scenarios {
+  options = each("--rock 10.01", "--rock -1", "--rock 1 --rock 2", "-r 1 -r 1", "-r 18%", "--rock")
+  with_tool(() => {
+    refusal = run_command("carton {options}")
+    expect refusal.exit_code == 2 and refusal.stdout == "" and refusal.stderr.contains("rock")
   })
 }

@@ -2,10 +2,11 @@
 import unicode
 import ./conveyor { Slope }
 import ./product { Product }
-import ./survey { Entry, Findings, Row, Survey, Verdict }
+import ./rock { Rock }
+import ./survey { Entry, Findings, Row, SideSurvey, Survey, Verdict }
 
-pub fn write(item: Product, slopes: [Slope]) -> Text {
-  claim if slopes.size > 0 {
+pub fn write(item: Product, slopes: [Slope], rock: Rock? = none) -> Text {
+  claim if slopes.size > 0 and rock is none {
     result.ends_with(
       "\nApproved for this conveyor: "
         + Survey(item).names_where(standing => conveyor.approves(standing, slopes))
@@ -15,7 +16,15 @@ pub fn write(item: Product, slopes: [Slope]) -> Text {
 
   poses = Survey(item)
   var text = face_tables(poses.findings())
-  add_verdict(edit text, "Poses that survive", poses.verdict(slopes))
+  if rock is some(limit) {
+    sides = SideSurvey(item, poses, limit)
+    headings: Row = ["Side", "Tips at", "Rocks by", "Over edge", "Falls onto", "Faces"]
+    text.add("\n{section("Sides", headings, all_rows(sides.entries()))}")
+    add_verdict(edit text, "Sides that survive", sides.verdict(slopes))
+  } else {
+    add_verdict(edit text, "Poses that survive", poses.verdict(slopes))
+  }
+
   text
 }
 

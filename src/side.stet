@@ -1,8 +1,10 @@
 // The sides that a product can lie on if it may rock, and which of them get through a belt's
 // slopes.
+import ./angle { Hundredths }
 import ./arc
 import ./conveyor { Slope }
 import ./group { Group }
+import ./hull { Edge }
 import ./pose { Pose, Tipping }
 import ./product { Product }
 import ./rock { Rock }
@@ -43,6 +45,27 @@ fn sides_of(members: Group, item: Product, poses: [Pose]) -> List<Side> {
 fn improves_on(together: Rocking, standing: Pose) -> Bool {
   :stable(alone) = standing else return true
   together.tips_above(arc.of(alone.slope))
+}
+
+pub fn Side.tipping_edges(self) -> [Edge] {
+  match @stance {
+    :still(tipping) => tipping.edges
+    :rocking(together) => together.edges
+  }
+}
+
+pub fn Side.floor_tipping_degrees(self) -> Hundredths {
+  match @stance {
+    :still(tipping) => tipping.slope.floor_degrees()
+    :rocking(together) => together.floor_tipping_degrees()
+  }
+}
+
+pub fn Side.ceil_rocking_degrees(self) -> Hundredths {
+  match @stance {
+    :still(_) => 0
+    :rocking(together) => together.ceil_rocking_degrees()
+  }
 }
 
 pub fn Side.survives(self, slope: Slope) -> Bool {

@@ -1,8 +1,12 @@
 // What the report says in each of its cells. src/report.stet lays them out.
+part side_survey
+
 import ./conveyor { Slope }
 import ./hull { Edge, Face }
 import ./pose { Pose, Tipping }
 import ./product { Product }
+import ./rock { Rock }
+import ./side { Side }
 
 // Each pose is at the same position as its face.
 pub type Survey { faces: [Face], poses: List<Pose> }
@@ -134,17 +138,17 @@ spec fn Survey.names_survivors(self, row: Row, slope: Slope) -> Bool {
 fn Survey.entries_where(self, is_of_kind: fn(Pose) -> Bool) -> List<Entry> {
   claim @lists(result, is_of_kind)
 
-  @positions_where(is_of_kind).map(at => Entry { at, rows: @rows(at) })
+  positions_where(@poses, is_of_kind).map(at => Entry { at, rows: @rows(at) })
 }
 
-fn Survey.positions_where(self, passes: fn(Pose) -> Bool) -> List<Size> {
-  claim result == range_list(0, @poses.size).filter(at => passes(@poses[at]))
+fn positions_where<T>(items: [T], passes: fn(T) -> Bool) -> List<Size> {
+  claim result == range_list(0, items.size).filter(at => passes(items[at]))
 
   var positions = List<Size>()
-  for at, standing in @poses {
-    invariant positions == range_list(0, at).filter(i => passes(@poses[i]))
+  for at, item in items {
+    invariant positions == range_list(0, at).filter(i => passes(items[i]))
 
-    if passes(standing) { positions.push(at) }
+    if passes(item) { positions.push(at) }
   }
 
   positions
@@ -215,7 +219,7 @@ fn Survey.slope_row(self, slope: Slope) -> Row {
 fn Survey.faces_where(self, passes: fn(Pose) -> Bool) -> Text {
   claim result == @names_where(passes)
 
-  positions = @positions_where(passes)
+  positions = positions_where(@poses, passes)
   if positions.is_empty() { "none" } else { positions.map(face_name).join(" ") }
 }
 
