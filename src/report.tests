@@ -3,6 +3,7 @@ import random
 import ./hull { Edge, Face }
 import ./pose { Pose }
 import ./shapes { GridPoint, Unit, box }
+import ./side_model
 import ./space { Point }
 
 // Turns a point about a slanted axis, scales it by 3,000,000,000 and shifts it.
@@ -93,16 +94,24 @@ fn or_none(names: Str) -> Str {
 
 // One face mustn't widen the rows of the others, or the report could grow as the square of the
 // product. So no line may have more padding than fits on a screen.
-fn expect_the_model_report(item: Product, grades: [i8]) {
-  slopes = grades.map(grade => Slope.read("{grade}%") else panic("that's a slope"))
+fn without_padding(report: Str) -> Text {
   var printed = ""
-  for line in write(item, slopes).lines() {
+  for line in report.lines() {
     unpadded = line.words().list().join(" ")
     expect line.size - unpadded.size < 80
     printed.add("{unpadded}\n")
   }
 
-  expect printed == model_report(item, slopes)
+  printed
+}
+
+fn slopes_of(grades: [i8]) -> List<Slope> {
+  grades.map(grade => Slope.read("{grade}%") else panic("that's a slope"))
+}
+
+fn expect_the_model_report(item: Product, grades: [i8]) {
+  slopes = slopes_of(grades)
+  expect without_padding(write(item, slopes)) == model_report(item, slopes)
 }
 
 test "the printed report matches a model, where poses often tie or balance" (
@@ -158,4 +167,33 @@ test "a long list of edges goes on in the rows below" {
           3-2, 2-1
     """
   expect write(leaning_cone(16, 2_000_000), []).contains(expected)
+}
+
+type RockGrade = Int where 0 <= it <= 17
+
+fn expect_the_model_sides(item: Product, rock: RockGrade, grades: [i8]) {
+  printed = write(item, slopes_of(grades), Rock.read("{rock}%"))
+  expect without_padding(printed)
+    == without_padding(write(item, [])) + "\n" + side_model.ending(item, rock, grades)
+}
+
+test "the sides match a model on a pebble" (seed: u64, rock: RockGrade, grades: [i8; 2]) {
+  var rng = random.new(seed)
+  expect_the_model_sides(Product(shapes.pebble(edit rng), Point(0, 0, 0)), rock, grades)
+}
+
+test "the sides match a model on a measured carton" (
+  seed: u64,
+  unit: Unit,
+  rock: RockGrade,
+  grades: [i8; 2],
+) {
+  var rng = random.new(seed)
+  item = Product(shapes.measured_carton(edit rng, unit), Point(3, -2, 1))
+  expect_the_model_sides(item, rock, grades)
+}
+
+test "the sides match a model on a cone with many sides, however it leans" {
+  (sides, reach) = (each(31, 96), each(0, 1, 4, 12))
+  expect_the_model_sides(leaning_cone(sides, 250_000 * reach), each(5, 17), [1, -10])
 }

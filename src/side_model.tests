@@ -1,0 +1,160 @@
+// A slow, plain model of the table of sides and its verdict. It works with sines and cosines to 600
+// binary places, and shares no arcs, groups or rims with the code.
+import big { Integer }
+import ./angle { Angle, Hundredths }
+import ./hull { Edge, Face }
+import ./pose { Pose }
+import ./product { Product }
+import ./space { Point, Vector }
+
+const places = 600
+const tolerance = Integer.from_int(1).shl(100)  // Angles within 2^-500 of each other tie.
+
+type Turn { cos: Integer, sin: Integer }
+
+fn root(n: Integer) -> Integer { n.shl(2 * places).magnitude.sqrt().to_integer() }
+
+fn quotient(n: Integer, divisor: Integer) -> Integer {
+  n.shl(places).div_rem_floor(divisor)?.quotient else panic("the divisor isn't 0")
+}
+
+fn turn(from: Vector, to: Vector) -> Turn {
+  length = root(from.length_squared().mul(to.length_squared()))
+  Turn {
+    cos: quotient(from.dot(to).shl(places), length),
+    sin: quotient(root(from.cross(to).length_squared()), length),
+  }
+}
+
+fn grade(percent: Int) -> Turn {
+  origin = Point(0, 0, 0)
+  turn(origin.to(Point(1, 0, 0)), origin.to(Point(100, percent, 0)))
+}
+
+fn Turn.minus(self, other: Turn) -> Turn {
+  Turn {
+    cos: @cos.mul(other.cos).add(@sin.mul(other.sin)).shr(places),
+    sin: @sin.mul(other.cos).sub(@cos.mul(other.sin)).shr(places),
+  }
+}
+
+fn Turn.is_below(self, other: Turn) -> Bool { @cos.sub(other.cos).compare(tolerance) > 0 }
+
+fn Turn.floor_degrees(self) -> Hundredths {
+  opposite_squared = @sin.add(tolerance).pow(2)
+  Angle { opposite_squared, hypotenuse_squared: opposite_squared.add(@cos.pow(2)) }.floor_degrees()
+}
+
+// The nearest point is an end, or is where the edge crosses an upright plane that's square to the
+// plane through the edge and the center.
+fn nearest(down: Vector, edge: Edge, center: Point) -> Turn {
+  (a, b) = (center.to(edge.start.point), center.to(edge.end.point))
+  upright = a.cross(b).cross(down)
+  (p, q) = (b.dot(upright), a.dot(upright).neg())
+  var points: List<Vector> = [a, b]
+  if p.sign() * q.sign() > 0 {
+    points.push(Vector {
+      x: a.x.mul(p.abs()).add(b.x.mul(q.abs())),
+      y: a.y.mul(p.abs()).add(b.y.mul(q.abs())),
+      z: a.z.mul(p.abs()).add(b.z.mul(q.abs())),
+    })
+  }
+
+  sorted(points.map(point => turn(down, point)))[0]
+}
+
+fn sorted(take turns: List<Turn>) -> List<Turn> {
+  turns.sort_with((a, b) => a.is_below(b))
+  turns
+}
+
+type ModelSide { faces: List<Int>, rocks_by: Turn, tips_at: Turn, edges: List<Edge> }
+
+fn measured(item: Product, start: Int, faces: [Int]) -> ModelSide {
+  down = item.faces[start].plane.normal
+  rocks_by = sorted(faces.map(at => turn(down, item.faces[at].plane.normal)))[faces.size - 1]
+  rim = faces.flat_map(at => item.faces[at].edges).filter(edge => not faces.has(edge.neighbor))
+  reach = sorted(rim.map(edge => nearest(down, edge, item.center)))[0]
+  ModelSide {
+    faces,
+    rocks_by,
+    tips_at: if rocks_by.is_below(reach) { reach.minus(rocks_by) } else { grade(0) },
+    edges: rim.filter(edge => not reach.is_below(nearest(down, edge, item.center))),
+  }
+}
+
+fn height(face: Face, center: Point) -> Integer {
+  quotient(face.plane.height(center).abs().shl(places), root(face.plane.normal.length_squared()))
+}
+
+fn model_sides(item: Product, poses: [Pose], limit: Turn) -> List<ModelSide> {
+  heights = item.faces.map(face => height(face, item.center))
+  var untaken = List.filled_by(poses.size, at => Int(at)), sides = List<ModelSide>()
+  while untaken.first_where(at => poses[at] is :stable(_)) is some(first) {
+    var start = first
+    for at in untaken {
+      if poses[at] is :stable(_) and heights[start].sub(heights[at]).compare(tolerance) > 0 {
+        start = at
+      }
+    }
+
+    down = item.faces[start].plane.normal
+    near = untaken.filter(at => not limit.is_below(turn(down, item.faces[at].plane.normal)))
+    var faces: List<Int> = [start]
+    for _ in near {
+      faces = near.filter(
+        at => faces.has(at) or item.faces[at].edges.any(edge => faces.has(edge.neighbor))
+      )
+    }
+
+    untaken.retain(at => not faces.has(at))
+    together = measured(item, start, faces)
+    apart = faces.filter(at => poses[at] is :stable(_)).map(at => measured(item, at, [at]))
+    if apart.all(alone => alone.tips_at.is_below(together.tips_at)) {
+      sides.push(together)
+    } else {
+      sides.append(apart)
+    }
+  }
+
+  sides.sorted_by(side => side.faces[0])
+}
+
+fn landing(sides: [ModelSide], poses: [Pose], at: Int) -> Text {
+  if sides.find_where(side => side.faces.has(at)) is some(found) { return "S{found + 1}" }
+  if poses[at] is :balanced(_) { "F{at + 1} (balanced)" } else { "F{at + 1} (unstable)" }
+}
+
+fn survivors(sides: [ModelSide], grades: [i8]) -> Text {
+  var names = List<Text>()
+  for at, side in sides {
+    if grades.all(percent => grade(percent).is_below(side.tips_at)) { names.push("S{at + 1}") }
+  }
+
+  if names.is_empty() { "none" } else { names.join(" ") }
+}
+
+// Returns the report from "Sides:" on, with one space between its columns. The angles are grades.
+pub fn ending(item: Product, rock: Int, grades: [i8]) -> Text {
+  poses = item.faces.map(face => pose.on(face, item.center))
+  sides = model_sides(item, poses, grade(rock))
+  var text = "Sides:\nSide Tips at Rocks by Over edge Falls onto Faces\n"
+  for at, side in sides {
+    falls = side.edges.map(
+      edge => "{edge.start.number}-{edge.end.number} {landing(sides, poses, edge.neighbor)}"
+    )
+    rocks_by: Hundredths = if side.faces.size == 1 {
+      0
+    } else {
+      side.rocks_by.floor_degrees() + 0.01
+    }
+
+    faces = side.faces.map(face => "F{face + 1}").join(" ")
+    text.add("S{at + 1} {side.tips_at.floor_degrees()}° {rocks_by}° {falls[0]} {faces}\n")
+    for fall in falls[1..] { text.add("{fall}\n") }
+  }
+
+  text.add("\nBelt slopes:\nSlope Sides that survive\n")
+  for percent in grades { text.add("{percent}% {survivors(sides, [percent])}\n") }
+  text + "\nApproved for this conveyor: {survivors(sides, grades)}\n"
+}
