@@ -1,0 +1,64 @@
+#!/usr/bin/env python3
+# Runs the built program, $PROGRAM, with --rock on products of 100,000 corners. It may take three
+# times as long as without. That compares processor times, so a slow or busy machine doesn't matter.
+import math
+import os
+import re
+import subprocess
+
+COUNT = 100_000
+RADIUS = 10**12
+
+
+def run(product, *options):
+    before = os.times()
+    report = subprocess.check_output(
+        [os.environ["PROGRAM"], "-", "--slope", "15", *options], input=product, encoding="utf-8"
+    )
+    return report, os.times().children_user - before.children_user
+
+
+def approved_sides(points, angle):
+    """Checks the time and that each stable pose has one side, and counts the approved sides."""
+    lines = ["center 0 0 0"]
+    lines += ["corner " + " ".join(str(round(RADIUS * c)) for c in point) for point in points]
+    plain, usual = run("\n".join(lines))
+    report, taken = run("\n".join(lines), "--rock", angle)
+    assert taken < 3 * usual, f"--rock {angle} took {taken:.1f} s, against {usual:.1f} s"
+
+    tables, sides = report.split("Belt slopes:")[0].split("Sides:\n")
+    assert tables == plain.split("Belt slopes:")[0]
+    column = sides.index("Faces")
+    faces = [face for line in sides.splitlines()[1:] for face in line[column:].split()]
+    assert len(faces) == len(set(faces))
+    assert set(faces) >= set(re.findall(r"^F\d+", tables.split("Balanced")[0], re.MULTILINE))
+    return report.splitlines()[-1].count("S")
+
+
+def ball():
+    golden_angle = math.pi * (3 - math.sqrt(5))
+    for i in range(COUNT):
+        z = 1 - (2 * i + 1) / COUNT
+        ring = math.sqrt(1 - z * z)
+        yield ring * math.cos(i * golden_angle), ring * math.sin(i * golden_angle), z
+
+
+def bulging_carton():
+    for x, y, z in ball():
+        size = (x**20 + y**20 + z**20) ** (1 / 20)
+        yield x / size, 0.75 * y / size, 0.5 * z / size
+
+
+def lens():
+    yield 0, 0, 0.01
+    yield 0, 0, -0.01
+    for i in range(COUNT):
+        yield math.cos(math.tau * i / COUNT), math.sin(math.tau * i / COUNT), 0
+
+
+# At this angle, a ball has tens of thousands of small groups.
+assert approved_sides(ball(), "0.5") == 0
+assert approved_sides(bulging_carton(), "2") == 6
+
+# Each half is one side, with 100,000 faces and as many edges on its rim.
+assert approved_sides(lens(), "10") == 2
