@@ -6,6 +6,8 @@ import ./ideal
 // numbers, those are whole numbers too.
 pub data Angle { opposite_squared: Integer, hypotenuse_squared: Integer }
   where hypotenuse_squared.sign() > 0
+    and opposite_squared.sign() >= 0
+    and opposite_squared.compare(hypotenuse_squared) <= 0
 
 pub type Amount = Decimal(9)
 pub type Degrees = Amount where 0 <= it < 90
@@ -78,6 +80,8 @@ pub fn of_gradient(rise: Int, run: Int) -> Angle {
 }
 
 pub fn of_grade(grade: Amount) -> Angle {
+  claim result.value() == ideal.gradient(grade.units, 100 * 1_000_000_000)
+
   run: Amount = 100
   of_gradient(grade.units, run.units)
 }

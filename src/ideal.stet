@@ -1,5 +1,5 @@
 // Vectors as a textbook has them, for claims to use. None of this is built into the program.
-part proofs/ideal
+part proofs/ideal, proofs/arcs
 
 pub spec data Vector { x: Int, y: Int, z: Int }
 
@@ -116,4 +116,72 @@ pub spec fn Vector.angle_to_plane(self, normal: Vector) -> Angle {
     opposite_squared: @dot(normal) * @dot(normal),
     hypotenuse_squared: @length_squared() * normal.length_squared(),
   }
+}
+
+// An angle from 0° to 180°. As a fraction, this is the square of its cosine, with the cosine's
+// sign.
+pub spec data Arc { adjacent_squared: Int, hypotenuse_squared: Int }
+
+pub spec fn Arc.is_valid(self) -> Bool {
+  @hypotenuse_squared > 0 and -@hypotenuse_squared <= @adjacent_squared <= @hypotenuse_squared
+}
+
+pub spec fn Arc.is_acute(self) -> Bool { @is_valid() and @adjacent_squared >= 0 }
+
+pub spec fn Angle.arc(self) -> Arc {
+  Arc {
+    adjacent_squared: @hypotenuse_squared - @opposite_squared,
+    hypotenuse_squared: @hypotenuse_squared,
+  }
+}
+
+pub spec fn signed_square(n: Int) -> Int {
+  if n < 0 { -n * n } else { n * n }
+}
+
+pub spec fn Vector.arc_to(self, other: Vector) -> Arc {
+  opaque
+
+  Arc {
+    adjacent_squared: signed_square(@dot(other)),
+    hypotenuse_squared: @length_squared() * other.length_squared(),
+  }
+}
+
+// A smaller arc has a larger cosine.
+pub spec fn Arc.is_below(self, other: Arc) -> Bool {
+  opaque
+
+  @adjacent_squared * other.hypotenuse_squared > other.adjacent_squared * @hypotenuse_squared
+}
+
+// Whether a + b is less than the total, by cos(a + b) = cos a cos b - sin a sin b.
+pub spec fn sum_is_below(a: Arc, b: Arc, total: Arc) -> Bool {
+  opaque
+
+  roots_exceed(
+    a.adjacent_squared * b.adjacent_squared * total.hypotenuse_squared,
+    (a.hypotenuse_squared - a.adjacent_squared) * (b.hypotenuse_squared - b.adjacent_squared)
+      * total.hypotenuse_squared,
+    total.adjacent_squared * (a.hypotenuse_squared * b.hypotenuse_squared),
+  )
+}
+
+// Whether √x - √y > √z, where a negative z stands for -√|z|.
+pub spec fn roots_exceed(x: Int, y: Int, z: Int) -> Bool {
+  opaque
+
+  if z >= 0 { root_excess(x, y, z) > 0 } else { root_excess(y, x, -z) < 0 }
+}
+
+// This has the sign of √x - (√y + √z).
+pub spec fn root_excess(x: Int, y: Int, z: Int) -> Int { signed_square(x - y - z) - 4 * (y * z) }
+
+// Pins down the two definitions above, on numbers whose roots are whole.
+pub proof fn roots_exceed_as_they_should(x: Int, y: Int, z: Int) {
+  require x >= 0, y >= 0
+
+  claim roots_exceed(x * x, y * y, signed_square(z)) == (x - y > z)
+
+  if z >= 0 { excess_of_squares(x, y, z) } else { excess_of_squares(y, x, -z) }
 }
