@@ -2,6 +2,7 @@
 import big { Integer }
 import ./arc { Arc }
 import ./hull { Face }
+import ./ideal
 import ./pose { Pose }
 import ./product { Product }
 import ./rock { Rock }
@@ -20,7 +21,15 @@ pub fn gather(item: Product, poses: [Pose], rock: Rock) -> List<Group> {
   groups
 }
 
-pub fn lean(start: Face, face: Face) -> Arc { arc.between(start.plane.normal, face.plane.normal) }
+pub spec fn lean_of(start: Face, face: Face) -> ideal.Arc {
+  start.plane.normal.value().arc_to(face.plane.normal.value())
+}
+
+pub fn lean(start: Face, face: Face) -> Arc {
+  claim result.value() == lean_of(start, face)
+
+  arc.between(start.plane.normal, face.plane.normal)
+}
 
 fn grow(faces: [Face], start: Size, rock: Rock, edit taken: List<Bool>) -> Group {
   var members: List<Size> = [start], visited = 0

@@ -1,5 +1,5 @@
 // Vectors as a textbook has them, for claims to use. None of this is built into the program.
-part proofs/ideal, proofs/arcs
+part proofs/ideal, proofs/arcs, proofs/nearest
 
 pub spec data Vector { x: Int, y: Int, z: Int }
 
@@ -184,4 +184,56 @@ pub proof fn roots_exceed_as_they_should(x: Int, y: Int, z: Int) {
   claim roots_exceed(x * x, y * y, signed_square(z)) == (x - y > z)
 
   if z >= 0 { excess_of_squares(x, y, z) } else { excess_of_squares(y, x, -z) }
+}
+
+// If a and b lead to the ends of a segment, this gives the direction of a point on it.
+pub spec data Blend { of_a: Int, of_b: Int }
+
+pub spec fn Blend.of(self, a: Vector, b: Vector) -> Vector {
+  Vector {
+    x: @of_a * a.x + @of_b * b.x,
+    y: @of_a * a.y + @of_b * b.y,
+    z: @of_a * a.z + @of_b * b.z,
+  }
+}
+
+pub spec fn Blend.is_on(self, a: Vector, b: Vector) -> Bool {
+  @of_a >= 0 and @of_b >= 0 and @of(a, b).length_squared() > 0
+}
+
+// The smallest arc from this direction to a point on the segment from a to b.
+pub spec fn Vector.arc_to_segment(self, a: Vector, b: Vector) -> Arc {
+  opaque
+
+  if @falls_between(a, b) { return @angle_to_plane(a.cross(b)).arc() }
+  if @arc_to(b).is_below(@arc_to(a)) { @arc_to(b) } else { @arc_to(a) }
+}
+
+// Whether this direction's shadow on the plane of a and b is strictly between them.
+pub spec fn Vector.falls_between(self, a: Vector, b: Vector) -> Bool {
+  opaque
+
+  @dot(a) * b.length_squared() > @dot(b) * a.dot(b)
+    and @dot(b) * a.length_squared() > @dot(a) * a.dot(b)
+}
+
+// Pins down the two definitions above: some point of the segment is at that arc, and none is
+// nearer.
+pub proof fn arc_to_segment_is_least(from: Vector, a: Vector, b: Vector) {
+  require from.length_squared() > 0, a.length_squared() > 0, b.length_squared() > 0
+
+  claim from.arc_to_segment(a, b).is_valid()
+  claim any blend: Blend {
+    blend.is_on(a, b) and not from.arc_to_segment(a, b).is_below(from.arc_to(blend.of(a, b)))
+  }
+
+  claim every blend: Blend {
+    if blend.is_on(a, b) {
+      not from.arc_to(blend.of(a, b)).is_below(from.arc_to_segment(a, b))
+    }
+  } by {
+    none_is_nearer(from, a, b, blend)
+  }
+
+  nearest_is_reached(from, a, b)
 }

@@ -1,51 +1,126 @@
 // How far a group of faces rocks, and what slope tips it.
-import ./angle { Hundredths }
+import ./angle { Angle, Hundredths }
 import ./arc { Arc }
 import ./bounds
 import ./group { Group }
-import ./hull { Edge, Face }
+import ./hull { Corner, Edge, Face }
+import ./ideal
 import ./pose
 import ./product { Product }
-import ./space { Point }
+import ./space { Point, Vector }
 
 // The group tips at its reach less what it rocks by. The edges are those of its rim that hold a
 // point at that reach. The reach is over 90° if the whole rim is higher than the center.
 pub data Rocking { rocks_by: Arc, reach: Arc, edges: List<Edge> }
 
+// The smallest arc, seen from the center, between straight down on the starting face and a point on
+// the edge.
+pub spec fn edge_reach(start: Face, edge: Edge, center: Point) -> ideal.Arc {
+  opaque
+
+  start.plane.normal.value().arc_to_segment(way_to(edge.start, center), way_to(edge.end, center))
+}
+
+pub spec fn way_to(corner: Corner, center: Point) -> ideal.Vector {
+  corner.point.value().minus(center.value())
+}
+
+// The members' edges that border another face, which go around any hole in the group too.
+pub spec fn rim_of(faces: [Face], members: [Size]) -> [Edge] {
+  members.flat_map(at => edges_at(faces, at)).filter(edge => not members.has(edge.neighbor))
+}
+
+spec fn edges_at(faces: [Face], at: Size) -> [Edge] {
+  if at < faces.size { faces[at].edges } else { [] }
+}
+
+// It rocks by the greatest lean, and its reach is the least on its rim. The listed edges are all
+// those that tie, in order of their faces.
+pub spec fn Rocking.is_measure_of(self, item: Product, start: Size, members: [Size]) -> Bool {
+  opaque
+
+  if start >= item.faces.size or any at in members { at >= item.faces.size } { return false }
+  (base, edges) = (item.faces[start], rim_of(item.faces, members))
+  (any at in members { group.lean_of(base, item.faces[at]) == @rocks_by.value() })
+    and (every at in members {
+      not @rocks_by.value().is_below(group.lean_of(base, item.faces[at]))
+    })
+    and (any edge in edges { edge_reach(base, edge, item.center) == @reach.value() })
+    and (every edge in edges {
+      not edge_reach(base, edge, item.center).is_below(@reach.value())
+    })
+    and @edges == ties(base, edges, item.center, @reach.value())
+}
+
+spec fn ties(start: Face, edges: [Edge], center: Point, reach: ideal.Arc) -> [Edge] {
+  edges.filter(edge => not reach.is_below(edge_reach(start, edge, center)))
+}
+
 pub fn measure(item: Product, members: Group) -> Rocking {
+  claim result.is_measure_of(item, members.start, members.faces)
+
   start = item.faces[members.start]
   leans = members.faces.map(at => group.lean(start, item.faces[at]))
+  prove every i, at in members.faces {
+    at < item.faces.size and leans[i].value() == group.lean_of(start, item.faces[at])
+  }
+
   edges = rim(item.faces, members.faces)
-  reaches = edges.map(edge => reach_of(start, edge, item.center))
+  reaches = List.filled_by(edges.size, at => reach_of(start, edges[at], item.center))
+  prove every at, edge in edges { reaches[at].value() == edge_reach(start, edge, item.center) }
   reach = arc.smallest(reaches)
   var tied = List<Edge>()
   for at, edge in edges {
+    invariant tied == ties(start, edges[..at], item.center, reach.value())
+
     if not reach.is_below(reaches[at]) { tied.push(edge) }
   }
 
   Rocking { rocks_by: arc.largest(leans), reach, edges: tied }
 }
 
-// The rim goes around any hole in the group, too.
 fn rim(faces: [Face], members: [Size]) -> List<Edge> {
+  claim result == rim_of(faces, members)
+
   inside = Set.of(members)
-  members.flat_map(at => faces[at].edges.filter(edge => not inside.has(edge.neighbor)))
+  var edges = List<Edge>()
+  for i, at in members {
+    invariant edges == members[..i].flat_map(done => edges_at(faces, done))
+
+    edges.extend(faces[at].edges)
+  }
+
+  edges.filter(edge => not inside.has(edge.neighbor))
 }
 
-// Returns the smallest arc, seen from the center, between straight down on the starting face and a
-// point on the edge. A rim can have dents, so the nearest point of the edge's line may be past its
-// end.
+// A rim can have dents, so the nearest point of an edge's line may be past the edge's end.
 fn reach_of(start: Face, edge: Edge, center: Point) -> Arc {
+  claim result.value() == edge_reach(start, edge, center)
+
   (down, a, b) = (start.plane.normal, center.to(edge.start.point), center.to(edge.end.point))
-  (a_down, b_down, a_b) = (a.dot(down), b.dot(down), a.dot(b))
-  is_between_the_ends = a_down.mul(b.length_squared()).compare(b_down.mul(a_b)) > 0
-    and b_down.mul(a.length_squared()).compare(a_down.mul(a_b)) > 0
-  if is_between_the_ends { return arc.of(pose.slope_over(start, edge, center)) }
-  arc.smallest([arc.between(down, a), arc.between(down, b)])
+  prove pose.pivot_normal(edge, center) == a.value().cross(b.value())
+  if falls_between(down, a, b) { return arc.of(pose.slope_over(start, edge, center)) }
+  (to_a, to_b) = (arc.between(down, a), arc.between(down, b))
+  if to_b.is_below(to_a) { to_b } else { to_a }
 }
 
-pub fn Rocking.tips_above(self, slope: Arc) -> Bool {
-  arc.compare_sum(slope, @rocks_by, @reach) < 0
+fn falls_between(down: Vector, a: Vector, b: Vector) -> Bool {
+  claim result == down.value().falls_between(a.value(), b.value())
+
+  (down_a, down_b, a_b) = (down.dot(a), down.dot(b), a.dot(b))
+  down_a.mul(b.length_squared()).compare(down_b.mul(a_b)) > 0
+    and down_b.mul(a.length_squared()).compare(down_a.mul(a_b)) > 0
+}
+
+pub spec fn Rocking.holds(self, slope: ideal.Angle) -> Bool {
+  @rocks_by.value().is_acute()
+    and ideal.sum_is_below(slope.arc(), @rocks_by.value(), @reach.value())
+}
+
+pub fn Rocking.tips_above(self, slope: Angle) -> Bool {
+  claim result == @holds(slope.value())
+
+  arc.compare_sum(arc.of(slope), @rocks_by, @reach) < 0
 }
 
 pub fn Rocking.floor_tipping_degrees(self) -> Hundredths {

@@ -1,7 +1,6 @@
 // The sides that a product can lie on if it may rock, and which of them get through a belt's
 // slopes.
 import ./angle { Hundredths }
-import ./arc
 import ./conveyor { Slope }
 import ./group { Group }
 import ./hull { Edge }
@@ -44,7 +43,7 @@ fn sides_of(members: Group, item: Product, poses: [Pose]) -> List<Side> {
 
 fn improves_on(together: Rocking, standing: Pose) -> Bool {
   :stable(alone) = standing else return true
-  together.tips_above(arc.of(alone.slope))
+  together.tips_above(alone.slope)
 }
 
 pub fn Side.tipping_edges(self) -> [Edge] {
@@ -71,7 +70,7 @@ pub fn Side.ceil_rocking_degrees(self) -> Hundredths {
 pub fn Side.survives(self, slope: Slope) -> Bool {
   match @stance {
     :still(tipping) => slope.angle.is_below(tipping.slope)
-    :rocking(together) => together.tips_above(arc.of(slope.angle))
+    :rocking(together) => together.tips_above(slope.angle)
   }
 }
 
