@@ -11,10 +11,35 @@ import ./space { Point }
 // Faces are given by their positions in the hull. They're in order, and include the starting one.
 pub data Group { start: Size, faces: List<Size> }
 
+pub spec fn count_with(groups: [Group], at: Size) -> Int {
+  groups.count(group => group.faces.has(at))
+}
+
+pub spec fn is_stable(poses: [Pose], at: Size) -> Bool {
+  at < poses.size and poses[at] is :stable(_)
+}
+
+pub spec fn Group.is_sound(self, poses: [Pose]) -> Bool {
+  @faces.has(@start)
+    and is_stable(poses, @start)
+    and every at in 0..poses.size { @faces.count_of(at) <= 1 }
+}
+
 // Each pose is at the same position as its face.
 pub fn gather(item: Product, poses: [Pose], rock: Rock) -> List<Group> {
+  require poses.size == item.faces.size
+
+  claim every at in 0..poses.size { Int(is_stable(poses, at)) <= count_with(result, at) <= 1 }
+  claim every group in result { group.is_sound(poses) }
+
   var groups = List<Group>(), taken = List.filled(item.faces.size, false)
-  for height in stable_heights(item, poses) {
+  heights = stable_heights(item, poses)
+  for i, height in heights {
+    invariant taken.size == poses.size
+    invariant every at in 0..poses.size { count_with(groups, at) == Int(taken[at]) }
+    invariant every done in heights[..i] { taken[done.at] }
+    invariant every group in groups { group.is_sound(poses) }
+
     if not taken[height.at] { groups.push(grow(item.faces, height.at, rock, edit taken)) }
   }
 
@@ -32,10 +57,19 @@ pub fn lean(start: Face, face: Face) -> Arc {
 }
 
 fn grow(faces: [Face], start: Size, rock: Rock, edit taken: List<Bool>) -> Group {
+  require start < taken.size, not taken[start]
+
+  claim result.start == start and result.faces.has(start)
+  claim are_newly_taken(result.faces, old taken, taken)
+
   var members: List<Size> = [start], visited = 0
   taken[start] = true
   while visited < members.size {
+    invariant members.has(start) and are_newly_taken(members, old taken, taken)
+
     for edge in faces[members[visited]].edges {
+      invariant members.has(start) and are_newly_taken(members, old taken, taken)
+
       if not taken[edge.neighbor] and rock.allows(lean(faces[start], faces[edge.neighbor])) {
         taken[edge.neighbor] = true
         members.push(edge.neighbor)
@@ -47,6 +81,11 @@ fn grow(faces: [Face], start: Size, rock: Rock, edit taken: List<Bool>) -> Group
 
   members.sort()
   Group { start, faces: members }
+}
+
+spec fn are_newly_taken(members: [Size], before: [Bool], after: [Bool]) -> Bool {
+  after.size == before.size
+    and every at in 0..after.size { members.count_of(at) == Int(after[at]) - Int(before[at]) }
 }
 
 // The square of the center's height above the face at one position, as a fraction.
@@ -63,8 +102,22 @@ fn Height.is_below(self, other: Height) -> Bool {
 
 // Returns the lowest first. The sort is stable, so ties stay in order of their faces.
 fn stable_heights(item: Product, poses: [Pose]) -> List<Height> {
+  claim every height in result { is_stable(poses, height.at) }
+  claim every at in 0..item.faces.size {
+    if is_stable(poses, at) {
+      any height in result { height.at == at }
+    }
+  }
+
   var heights = List<Height>()
   for at, face in item.faces {
+    invariant every height in heights { is_stable(poses, height.at) }
+    invariant every done in 0..at {
+      if is_stable(poses, done) {
+        any height in heights { height.at == done }
+      }
+    }
+
     if poses[at] is :stable(_) { heights.push(Height(at, face, item.center)) }
   }
 

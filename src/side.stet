@@ -4,6 +4,7 @@ import ./angle { Hundredths }
 import ./conveyor { Slope }
 import ./group { Group }
 import ./hull { Edge }
+import ./ideal
 import ./pose { Pose, Tipping }
 import ./product { Product }
 import ./rock { Rock }
@@ -16,15 +17,64 @@ pub type Stance =
   | still(Tipping)  // The side is one stable face.
   | rocking(Rocking)
 
+pub spec fn count_with(sides: [Side], at: Size) -> Int { sides.count(side => side.faces.has(at)) }
+
+// A side is a stable pose, or is measured from one and tips later than each that it holds.
+pub spec fn Side.is_sound(self, item: Product, poses: [Pose]) -> Bool {
+  opaque
+
+  match @stance {
+    :still(tipping) =>
+      @faces.size == 1 and @faces[0] < poses.size and poses[@faces[0]] == :stable(tipping)
+    :rocking(together) => (any start in @faces {
+      group.is_stable(poses, start) and together.is_measure_of(item, start, @faces)
+    }) and every at in @faces { at < poses.size and is_improved(poses[at], together) }
+  }
+}
+
+spec fn is_improved(standing: Pose, together: Rocking) -> Bool {
+  if standing is :stable(alone) { together.holds(alone.slope.value()) } else { true }
+}
+
 // Returns the sides in order of their first faces. Each pose is at the same position as its face.
 pub fn find(item: Product, poses: [Pose], limit: Rock) -> List<Side> {
+  // Every stable pose is in exactly one side, and no face is in two.
+  claim every at in 0..poses.size {
+    Int(group.is_stable(poses, at)) <= count_with(result, at) <= 1
+  }
+
+  claim every side in result { side.is_sound(item, poses) }
+
+  groups = group.gather(item, poses, limit)
   var sides = List<Side>()
-  for members in group.gather(item, poses, limit) { sides.append(sides_of(members, item, poses)) }
+  for i, members in groups {
+    invariant every side in sides { side.is_sound(item, poses) }
+    invariant every at in 0..poses.size {
+      covers(sides, at, poses, group.count_with(groups[..i], at))
+    }
+
+    sides.append(sides_of(members, item, poses))
+  }
+
   sides.sort_by_int(side => side.faces[0])
   sides
 }
 
+// The face is in this many sides if it's stable, and otherwise in at most this many.
+spec fn covers(sides: [Side], at: Size, poses: [Pose], count: Int) -> Bool {
+  if group.is_stable(poses, at) {
+    count_with(sides, at) == count
+  } else {
+    count_with(sides, at) <= count
+  }
+}
+
 fn sides_of(members: Group, item: Product, poses: [Pose]) -> List<Side> {
+  proved require members.is_sound(poses)
+
+  claim every side in result { side.is_sound(item, poses) }
+  claim every at in 0..poses.size { covers(result, at, poses, Int(members.faces.has(at))) }
+
   // A group of one face tips just as that face does, so there's no need to measure it.
   if members.faces.size > 1 {
     together = rocking.measure(item, members)
@@ -34,7 +84,12 @@ fn sides_of(members: Group, item: Product, poses: [Pose]) -> List<Side> {
   }
 
   var sides = List<Side>()
-  for at in members.faces {
+  for i, at in members.faces {
+    invariant every side in sides { side.is_sound(item, poses) }
+    invariant every face in 0..poses.size {
+      covers(sides, face, poses, members.faces[..i].count_of(face))
+    }
+
     if poses[at] is :stable(tipping) { sides.push(Side { faces: [at], stance: :still(tipping) }) }
   }
 
@@ -42,6 +97,8 @@ fn sides_of(members: Group, item: Product, poses: [Pose]) -> List<Side> {
 }
 
 fn improves_on(together: Rocking, standing: Pose) -> Bool {
+  claim result == is_improved(standing, together)
+
   :stable(alone) = standing else return true
   together.tips_above(alone.slope)
 }
@@ -67,7 +124,16 @@ pub fn Side.ceil_rocking_degrees(self) -> Hundredths {
   }
 }
 
+pub spec fn Side.tips_above(self, slope: ideal.Angle) -> Bool {
+  match @stance {
+    :still(tipping) => slope.is_below(tipping.slope.value())
+    :rocking(together) => together.holds(slope)
+  }
+}
+
 pub fn Side.survives(self, slope: Slope) -> Bool {
+  claim result == @tips_above(slope.angle.value())
+
   match @stance {
     :still(tipping) => slope.angle.is_below(tipping.slope)
     :rocking(together) => together.tips_above(slope.angle)
@@ -76,5 +142,7 @@ pub fn Side.survives(self, slope: Slope) -> Bool {
 
 // With no slopes nothing has been checked, so nothing is approved.
 pub fn Side.is_approved(self, slopes: [Slope]) -> Bool {
+  claim result == (slopes.size > 0 and every slope in slopes { @tips_above(slope.angle.value()) })
+
   not slopes.is_empty() and slopes.all(slope => @survives(slope))
 }
