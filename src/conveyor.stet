@@ -2,7 +2,7 @@
 import ./angle { Amount, Angle, Degrees }
 import ./hull { Face }
 import ./ideal
-import ./pose { Pose }
+import ./pose { Pose, Tipping }
 import ./space { Point }
 
 // A product may face any way on the belt, so a decline has the same angle as an incline.
@@ -80,15 +80,27 @@ pub proof fn approved_pose_never_topples(
 
   standing = pose.on(face, center)
   prove survives(standing, slope)
-  if standing is :stable(tipping) {
-    prove every edge in face.edges { gravity.dot(pose.pivot_normal(edge, center)) > 0 } by {
-      ideal.stays_on_its_side(
-        gravity,
-        face.plane.normal.value(),
-        pose.pivot_normal(edge, center),
-        slope.angle.value(),
-        tipping.slope.value(),
-      )
-    }
+  if standing is :stable(tipping) { stays_on_its_face(face, center, tipping, slope, gravity) }
+}
+
+pub proof fn stays_on_its_face(
+  face: Face,
+  center: Point,
+  tipping: Tipping,
+  slope: Slope,
+  gravity: ideal.Vector,
+) {
+  require pose.is_strictly_inside(face, center), pose.is_weakest(tipping, face, center)
+  require slope.angle.value().is_below(tipping.slope.value())
+  require gravity.is_within(slope.angle.value(), face.plane.normal.value())
+
+  claim every edge in face.edges { gravity.dot(pose.pivot_normal(edge, center)) > 0 } by {
+    ideal.stays_on_its_side(
+      gravity,
+      face.plane.normal.value(),
+      pose.pivot_normal(edge, center),
+      slope.angle.value(),
+      tipping.slope.value(),
+    )
   }
 }

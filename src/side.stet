@@ -1,14 +1,17 @@
 // The sides that a product can lie on if it may rock, and which of them get through a belt's
 // slopes.
+part proofs/side
+
 import ./angle { Hundredths }
 import ./conveyor { Slope }
 import ./group { Group }
-import ./hull { Edge }
+import ./hull { Edge, Face }
 import ./ideal
 import ./pose { Pose, Tipping }
 import ./product { Product }
 import ./rock { Rock }
 import ./rocking { Rocking }
+import ./space { Point }
 
 // Faces are given by their positions in the hull, in order.
 pub data Side { faces: List<Size>, stance: Stance }
@@ -145,4 +148,97 @@ pub fn Side.is_approved(self, slopes: [Slope]) -> Bool {
   claim result == (slopes.size > 0 and every slope in slopes { @tips_above(slope.angle.value()) })
 
   not slopes.is_empty() and slopes.all(slope => @survives(slope))
+}
+
+// Allowing rocking never loses an approval.
+pub proof fn approved_pose_has_an_approved_side(
+  item: Product,
+  poses: [Pose],
+  limit: Rock,
+  slopes: [Slope],
+  side: Side,
+  at: Size,
+) {
+  require find(item, poses, limit).has(side), side.faces.has(at)
+  require at < poses.size, conveyor.approves(poses[at], slopes)
+
+  claim if side.is_approved(slopes) returns is_approved { is_approved }
+
+  prove side.is_sound(item, poses)
+  prove every slope in slopes { side.tips_above(slope.angle.value()) } by {
+    outlasts_its_pose(item, poses, side, at, slope)
+  }
+}
+
+// An approved side doesn't topple. Let it lie on any of its faces, and let gravity lean from that
+// face's normal in any direction, by as much as any listed slope: the plumb line from the center is
+// still strictly inside the rim.
+pub proof fn approved_side_never_topples(
+  item: Product,
+  poses: [Pose],
+  limit: Rock,
+  slopes: [Slope],
+  side: Side,
+  slope: Slope,
+  at: Size,
+  gravity: ideal.Vector,
+) {
+  require poses.size == item.faces.size
+  require every i, face in item.faces {
+    pose.on(face, item.center) returns _ and poses[i] == pose.on(face, item.center)
+  }
+
+  require find(item, poses, limit).has(side), side.is_approved(slopes), slopes.has(slope)
+  require side.faces.has(at), at < item.faces.size
+  require gravity.is_within(slope.angle.value(), item.faces[at].plane.normal.value())
+
+  claim match side.stance {
+    :still(_) => side.faces.size == 1 and every edge in item.faces[at].edges {
+      gravity.dot(pose.pivot_normal(edge, item.center)) > 0
+    }
+    :rocking(_) => any start in side.faces { is_inside_rim(gravity, item, side.faces, start) }
+  }
+
+  prove side.is_sound(item, poses) and side.tips_above(slope.angle.value())
+
+  match side.stance {
+    :still(tipping) =>
+      conveyor.stays_on_its_face(item.faces[at], item.center, tipping, slope, gravity)
+    :rocking(together) => {
+      prove every start in side.faces {
+        if group.is_stable(poses, start) and together.is_measure_of(item, start, side.faces) {
+          is_inside_rim(gravity, item, side.faces, start)
+        }
+      } by {
+        stays_inside_rim(item, side.faces, start, together, slope, at, gravity)
+      }
+    }
+  }
+}
+
+// Straight down from the center is strictly inside the starting face, and gravity is nearer to
+// straight down than any point on the rim is.
+pub spec fn is_inside_rim(
+  gravity: ideal.Vector,
+  item: Product,
+  members: [Size],
+  start: Size,
+) -> Bool {
+  opaque
+
+  start < item.faces.size
+    and pose.is_strictly_inside(item.faces[start], item.center)
+    and every edge in rocking.rim_of(item.faces, members) {
+      is_short_of(gravity, item.faces[start], edge, item.center)
+    }
+}
+
+spec fn is_short_of(gravity: ideal.Vector, start: Face, edge: Edge, center: Point) -> Bool {
+  opaque
+
+  down = start.plane.normal.value()
+  (a, b) = (rocking.way_to(edge.start, center), rocking.way_to(edge.end, center))
+  every blend: ideal.Blend {
+    if blend.is_on(a, b) { down.arc_to(gravity).is_below(down.arc_to(blend.of(a, b))) }
+  }
 }

@@ -37,8 +37,53 @@ pub proof fn sum_stays_below(a: Arc, b: Arc, total: Arc, small_a: Arc, small_b: 
   total_may_grow(small_a, small_b, total, large)
 }
 
+// Gravity that leans from a face's normal by at most `slope` is less than `reach` from `down`, if
+// the face leans from that by at most `rock`, and those two add up to less than the reach.
+pub proof fn stays_within_reach(
+  gravity: Vector,
+  normal: Vector,
+  down: Vector,
+  slope: Angle,
+  rock: Arc,
+  reach: Arc,
+) {
+  require down.length_squared() > 0, slope.arc().is_acute(), rock.is_acute(), reach.is_valid()
+  require gravity.is_within(slope, normal), not rock.is_below(down.arc_to(normal))
+  require sum_is_below(slope.arc(), rock, reach)
+
+  claim down.arc_to(gravity).is_valid() and down.arc_to(gravity).is_below(reach)
+
+  has_length(gravity, normal)
+  arc_is_valid(gravity, normal)
+  arc_is_valid(normal, down)
+  arc_is_valid(gravity, down)
+  within_as_arc(gravity, normal, slope)
+  (tilt, lean) = (gravity.arc_to(normal), normal.arc_to(down))
+  smaller_is_acute(slope.arc(), tilt)
+  smaller_is_acute(rock, lean)
+  no_shortcut(gravity, normal, down)
+  if not gravity.arc_to(down).is_below(reach) {
+    sum_stays_below(slope.arc(), rock, reach, tilt, lean, gravity.arc_to(down))
+  }
+}
+
+proof fn within_as_arc(direction: Vector, axis: Vector, limit: Angle) {
+  require direction.is_within(limit, axis)
+
+  claim not limit.arc().is_below(direction.arc_to(axis))
+
+  lagrange_identity(direction, axis)
+  tilt = Angle {
+    opposite_squared: direction.cross(axis).length_squared(),
+    hypotenuse_squared: direction.length_squared() * axis.length_squared(),
+  }
+
+  prove tilt.arc() == direction.arc_to(axis)
+  arc_keeps_order(limit, tilt)
+}
+
 // This is the triangle inequality for directions.
-pub proof fn no_shortcut(from: Vector, via: Vector, to: Vector) {
+proof fn no_shortcut(from: Vector, via: Vector, to: Vector) {
   require from.length_squared() > 0, via.length_squared() > 0, to.length_squared() > 0
   require from.arc_to(via).is_acute(), via.arc_to(to).is_acute()
 

@@ -71,7 +71,7 @@ spec fn Side.is_listed(self, position: Size, count: Size, owners: Map<mesh.Edge,
     and every at in 0..count { owners.get(@edge(at)) == Owner { side: position, at } }
 }
 
-proof fn ends_are_in_plane(face: Face, points: [Point]) {
+pub proof fn ends_are_in_plane(face: Face, points: [Point]) {
   require face.touches_outside_of(points), face.is_closed()
 
   claim every edge in face.edges {

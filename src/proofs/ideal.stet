@@ -186,3 +186,11 @@ proof fn volume_along(n: Vector, a: Vector, b: Vector, c: Vector) {
   claim n.length_squared() * a.cross(b).dot(c)
     == n.dot(a) * n.cross(b).dot(c) - n.dot(b) * n.cross(a).dot(c) + n.dot(c) * n.cross(a).dot(b)
 }
+
+pub proof fn below_is_apart(plane: Plane, level: Vector, below: Vector) {
+  require plane.height(level) == 0, plane.height(below) < 0
+
+  claim plane.normal.length_squared() > 0 and level.minus(below).length_squared() > 0
+
+  has_length(plane.normal, level.minus(below))
+}
