@@ -14,6 +14,14 @@ pub fn write(item: Product, slopes: [Slope], rock: Rock? = none) -> Text {
     )
   }
 
+  claim if slopes.size > 0 and rock is some(limit) {
+    result.ends_with(
+      "\nApproved for this conveyor: "
+        + SideSurvey(item, Survey(item), limit).names_where(found => found.is_approved(slopes))
+        + "\n"
+    )
+  }
+
   poses = Survey(item)
   var text = face_tables(poses.findings())
   if rock is some(limit) {
