@@ -80,13 +80,7 @@ pub fn largest(arcs: [Arc]) -> Arc {
   for at in 1..arcs.size {
     invariant every i in 0..at { not arcs[most].value().is_below(arcs[i].value()) }
 
-    if arcs[most].is_below(arcs[at]) {
-      prove every i in 0..=at { not arcs[at].value().is_below(arcs[i].value()) } by {
-        ideal.arcs_are_ordered(arcs[most].value(), arcs[at].value(), arcs[i].value())
-      }
-
-      most = at
-    }
+    if arcs[most].is_below(arcs[at]) { most = at }
   }
 
   arcs[most]

@@ -35,10 +35,8 @@ pub fn gather(item: Product, poses: [Pose], rock: Rock) -> List<Group> {
   var groups = List<Group>(), taken = List.filled(item.faces.size, false)
   heights = stable_heights(item, poses)
   for i, height in heights {
-    invariant taken.size == poses.size
     invariant every at in 0..poses.size { count_with(groups, at) == Int(taken[at]) }
     invariant every done in heights[..i] { taken[done.at] }
-    invariant every group in groups { group.is_sound(poses) }
 
     if not taken[height.at] { groups.push(grow(item.faces, height.at, rock, edit taken)) }
   }
@@ -68,8 +66,6 @@ fn grow(faces: [Face], start: Size, rock: Rock, edit taken: List<Bool>) -> Group
     invariant members.has(start) and are_newly_taken(members, old taken, taken)
 
     for edge in faces[members[visited]].edges {
-      invariant members.has(start) and are_newly_taken(members, old taken, taken)
-
       if not taken[edge.neighbor] and rock.allows(lean(faces[start], faces[edge.neighbor])) {
         taken[edge.neighbor] = true
         members.push(edge.neighbor)

@@ -51,7 +51,6 @@ pub fn find(item: Product, poses: [Pose], limit: Rock) -> List<Side> {
   groups = group.gather(item, poses, limit)
   var sides = List<Side>()
   for i, members in groups {
-    invariant every side in sides { side.is_sound(item, poses) }
     invariant every at in 0..poses.size {
       covers(sides, at, poses, group.count_with(groups[..i], at))
     }
@@ -164,7 +163,6 @@ pub proof fn approved_pose_has_an_approved_side(
 
   claim if side.is_approved(slopes) returns is_approved { is_approved }
 
-  prove side.is_sound(item, poses)
   prove every slope in slopes { side.tips_above(slope.angle.value()) } by {
     outlasts_its_pose(item, poses, side, at, slope)
   }

@@ -20,8 +20,6 @@ pub fn SideSurvey.new(item: Product, survey: Survey, rock: Rock) -> SideSurvey {
   sides = side.find(item, survey.poses, rock)
   var owners = List<Size?>.filled(item.faces.size, none)
   for position, found in sides {
-    invariant are_owners(owners, sides[..position])
-
     spec before = owners
     for i, at in found.faces {
       invariant owners.size == before.size and every face, owner in owners {

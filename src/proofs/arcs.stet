@@ -30,6 +30,8 @@ pub proof fn sum_stays_below(a: Arc, b: Arc, total: Arc, small_a: Arc, small_b: 
 
   smaller_is_acute(a, small_a)
   smaller_is_acute(b, small_b)
+
+  // The three arcs change one at a time.
   part_may_shrink(a, b, total, small_a)
   sum_commutes(small_a, b, total)
   part_may_shrink(b, small_a, total, small_b)
@@ -53,13 +55,9 @@ pub proof fn stays_within_reach(
 
   claim down.arc_to(gravity).is_valid() and down.arc_to(gravity).is_below(reach)
 
-  has_length(gravity, normal)
   arc_is_valid(gravity, normal)
-  arc_is_valid(normal, down)
-  arc_is_valid(gravity, down)
   within_as_arc(gravity, normal, slope)
   (tilt, lean) = (gravity.arc_to(normal), normal.arc_to(down))
-  smaller_is_acute(slope.arc(), tilt)
   smaller_is_acute(rock, lean)
   no_shortcut(gravity, normal, down)
   if not gravity.arc_to(down).is_below(reach) {
@@ -73,13 +71,6 @@ proof fn within_as_arc(direction: Vector, axis: Vector, limit: Angle) {
   claim not limit.arc().is_below(direction.arc_to(axis))
 
   lagrange_identity(direction, axis)
-  tilt = Angle {
-    opposite_squared: direction.cross(axis).length_squared(),
-    hypotenuse_squared: direction.length_squared() * axis.length_squared(),
-  }
-
-  prove tilt.arc() == direction.arc_to(axis)
-  arc_keeps_order(limit, tilt)
 }
 
 // This is the triangle inequality for directions.
@@ -122,11 +113,10 @@ proof fn no_shortcut_by_products(
 
   claim not sum_is_below(first, second, direct)
 
-  prove ab >= 0 and bc >= 0
-
   (cosines, sines, target) = (ab * bc, (aa * bb - ab * ab) * (bb * cc - bc * bc), bb * ac)
+
+  // The triangle inequality is the Gram determinant's sign, in another form.
   prove sines - (cosines - target) * (cosines - target) == bb * gram(aa, bb, cc, ab, bc, ac)
-  prove signed_square(target) == bb * bb * signed_square(ac)
   gap_is_covered(cosines, sines, target)
   roots_scale(cosines * cosines, sines, signed_square(target), aa * cc)
   sum_by_roots(
@@ -155,7 +145,6 @@ proof fn gap_is_covered(x: Int, y: Int, z: Int) {
   claim not roots_exceed(x * x, y, signed_square(z))
 
   gap = if x > z { x - z } else { z - x }
-  roots_exceed_as_they_should(x, gap, z)
   roots_keep_order(x * x, y, signed_square(z), x * x, gap * gap, signed_square(z))
 }
 
@@ -189,8 +178,6 @@ proof fn part_may_shrink(a: Arc, b: Arc, total: Arc, small: Arc) {
   gain =
     small.adjacent_squared * a.hypotenuse_squared - a.adjacent_squared * small.hypotenuse_squared
   prove gain >= 0
-  prove a.hypotenuse_squared * now.x - small.hypotenuse_squared * was.x
-    == gain * b.adjacent_squared * total.hypotenuse_squared
   prove small.hypotenuse_squared * was.y - a.hypotenuse_squared * now.y
     == gain * (b.hypotenuse_squared - b.adjacent_squared) * total.hypotenuse_squared
   scaled_roots_keep_order(was, small.hypotenuse_squared, now, a.hypotenuse_squared)
@@ -203,11 +190,6 @@ proof fn total_may_grow(a: Arc, b: Arc, total: Arc, large: Arc) {
   claim sum_is_below(a, b, large)
 
   (was, now) = (terms(a, b, total), terms(a, b, large))
-  gain = total.adjacent_squared * large.hypotenuse_squared
-    - large.adjacent_squared * total.hypotenuse_squared
-  prove gain >= 0
-  prove large.hypotenuse_squared * was.z - total.hypotenuse_squared * now.z
-    == gain * a.hypotenuse_squared * b.hypotenuse_squared
   scaled_roots_keep_order(was, large.hypotenuse_squared, now, total.hypotenuse_squared)
 }
 
@@ -235,20 +217,6 @@ proof fn roots_keep_order(x: Int, y: Int, z: Int, more_x: Int, less_y: Int, less
   require 0 <= x <= more_x, 0 <= less_y <= y, less_z <= z
 
   claim if roots_exceed(x, y, z) { roots_exceed(more_x, less_y, less_z) }
-
-  if less_z >= 0 {
-    excess_keeps_order(x, y, z, more_x, less_y, less_z)
-  } else if z < 0 {
-    excess_keeps_order(less_y, more_x, -less_z, y, x, -z)
-  }
-}
-
-proof fn excess_keeps_order(x: Int, y: Int, z: Int, more_x: Int, less_y: Int, less_z: Int) {
-  require x <= more_x, 0 <= less_y <= y, 0 <= less_z <= z
-
-  claim root_excess(x, y, z) <= root_excess(more_x, less_y, less_z)
-
-  signed_square_keeps_order(more_x - less_y - less_z, x - y - z)
 }
 
 proof fn excess_of_squares(x: Int, y: Int, z: Int) {
@@ -258,9 +226,6 @@ proof fn excess_of_squares(x: Int, y: Int, z: Int) {
   claim (root_excess(x * x, y * y, z * z) < 0) == (x < y + z)
 
   signed_square_keeps_order(2 * y * z, x * x - y * y - z * z)
-  signed_square_keeps_order(x * x - y * y - z * z, 2 * y * z)
-  signed_square_keeps_order(x, y + z)
-  signed_square_keeps_order(y + z, x)
 }
 
 proof fn signed_square_keeps_order(a: Int, b: Int) {

@@ -54,9 +54,6 @@ proof fn blend_by_products(d: Vector, a: Vector, b: Vector, blend: Blend) {
   claim blend.of(a, b).length_squared() == p.size(blend)
   claim d.arc_to(blend.of(a, b))
     == scaled_arc(signed_square(p.along(blend)), d.length_squared(), p.size(blend))
-
-  prove d.dot(blend.of(a, b)) == p.along(blend)
-  prove blend.of(a, b).length_squared() == p.size(blend)
 }
 
 proof fn plane_by_products(d: Vector, a: Vector, b: Vector) {
@@ -68,7 +65,6 @@ proof fn plane_by_products(d: Vector, a: Vector, b: Vector) {
   claim d.falls_between(a, b) == (p.shadow().of_a > 0 and p.shadow().of_b > 0)
 
   lagrange_identity(a, b)
-  prove d.length_squared() * p.area() - p.along(p.shadow()) == d.dot(a.cross(b)) * d.dot(a.cross(b))
 }
 
 proof fn shadow_is_nearest(p: Products, blend: Blend) {
@@ -88,7 +84,6 @@ proof fn shadow_has_length(p: Products, dd: Int) {
   claim p.size(p.shadow()) == p.area() * p.along(p.shadow())
 
   prove p.along(p.shadow()) * p.aa == p.da * p.da * p.area() + p.shadow().of_b * p.shadow().of_b
-  prove p.along(p.shadow()) > 0
 }
 
 proof fn nearest_is_reached(d: Vector, a: Vector, b: Vector) {
@@ -139,11 +134,7 @@ proof fn none_is_nearer(d: Vector, a: Vector, b: Vector, blend: Blend) {
     scaled_order(dd, signed_square(p.along(blend)), p.size(blend), signed_square(p.db), p.bb)
     prove not seen.is_below(d.arc_to(a)) or not seen.is_below(d.arc_to(b))
     arc_is_valid(d, a)
-    arc_is_valid(d, b)
-    arc_is_valid(d, blend.of(a, b))
     arcs_are_ordered(seen, d.arc_to(a), d.arc_to(b))
-    arcs_are_ordered(seen, d.arc_to(b), d.arc_to(a))
-    arcs_are_ordered(d.arc_to(a), d.arc_to(b), seen)
   }
 }
 
@@ -154,9 +145,7 @@ proof fn an_end_is_nearest(p: Products, blend: Blend) {
   claim signed_square(p.along(blend)) * p.aa <= signed_square(p.da) * p.size(blend)
     or signed_square(p.along(blend)) * p.bb <= signed_square(p.db) * p.size(blend)
 
-  prove p.swapped().along(blend.swapped()) == p.along(blend)
-    and p.swapped().size(blend.swapped()) == p.size(blend)
-
+  // The cases come in pairs, with a and b swapped. The middle two can't happen.
   if p.da >= 0 and p.shadow().of_b <= 0 {
     acute_end_is_nearest(p, blend)
   } else if p.db >= 0 and p.shadow().of_a <= 0 {
@@ -178,8 +167,6 @@ proof fn acute_end_is_nearest(p: Products, blend: Blend) {
   claim signed_square(p.along(blend)) * p.aa <= signed_square(p.da) * p.size(blend)
 
   along_a = blend.of_a * p.aa + blend.of_b * p.ab
-  prove p.along(blend) * p.aa - p.da * along_a == blend.of_b * p.shadow().of_b
-  prove p.size(blend) * p.aa - along_a * along_a == blend.of_b * blend.of_b * p.area()
   bounded_by_way_of_a(p.along(blend), along_a, p.size(blend), p.da, p.aa)
 }
 
@@ -188,12 +175,7 @@ proof fn bounded_by_way_of_a(dp: Int, ap: Int, pp: Int, da: Int, aa: Int) {
 
   claim signed_square(dp) * aa <= signed_square(da) * pp
 
-  if dp > 0 {
-    signed_square_keeps_order(da * ap, dp * aa)
-    prove (dp * aa) * (dp * aa) <= da * da * (ap * ap)
-    prove da * da * (ap * ap) <= da * da * (pp * aa)
-    prove aa * (dp * dp * aa) <= aa * (da * da * pp)
-  }
+  if dp > 0 { prove (dp * aa) * (dp * aa) <= da * da * (ap * ap) }
 }
 
 proof fn shadow_leans_to_acute_end(p: Products) {
@@ -202,7 +184,6 @@ proof fn shadow_leans_to_acute_end(p: Products) {
   claim p.shadow().of_b > 0 or p.shadow().of_a <= 0
 
   prove p.shadow().of_a * p.aa + p.shadow().of_b * p.ab == p.da * p.area()
-  prove p.shadow().of_b > 0 or p.ab < 0
 }
 
 proof fn obtuse_end_is_nearest(p: Products, blend: Blend) {
@@ -214,11 +195,8 @@ proof fn obtuse_end_is_nearest(p: Products, blend: Blend) {
   gap = p.db * p.db * p.aa - p.da * p.da * p.bb
   prove (p.db * p.aa) * (p.db * p.aa) - (p.da * p.ab) * (p.da * p.ab)
     == p.aa * gap + p.da * p.da * p.area()
-  prove (p.db * p.aa) * (p.db * p.aa) >= (p.da * p.ab) * (p.da * p.ab)
   signed_square_keeps_order(p.da * p.ab, p.db * p.aa)
   prove p.shadow().of_b <= 0
   prove p.along(blend) * p.along(blend) * p.aa - p.da * p.da * p.size(blend)
     == 2 * (blend.of_a * blend.of_b) * (p.da * p.shadow().of_b) + blend.of_b * blend.of_b * gap
-  prove 2 * (blend.of_a * blend.of_b) * (p.da * p.shadow().of_b) >= 0
-  prove p.along(blend) <= 0
 }

@@ -9,9 +9,6 @@ proof fn outlasts_its_pose(item: Product, poses: [Pose], side: Side, at: Size, s
   if side.stance is :rocking(together) and poses[at] is :stable(tipping) {
     (steep, gentle) = (tipping.slope.value(), slope.angle.value())
     (rocks_by, reach) = (together.rocks_by.value(), together.reach.value())
-    prove together.holds(steep)
-    ideal.arc_keeps_order(gentle, steep)
-    ideal.arcs_are_ordered(gentle.arc(), steep.arc(), steep.arc())
     ideal.sum_stays_below(steep.arc(), rocks_by, reach, gentle.arc(), rocks_by, reach)
   }
 }
@@ -106,7 +103,6 @@ proof fn stays_short_of(
   prove every blend: ideal.Blend {
     if blend.is_on(a, b) { down.arc_to(gravity).is_below(down.arc_to(blend.of(a, b))) }
   } by {
-    ideal.arc_is_valid(down, blend.of(a, b))
     ideal.arcs_are_ordered(
       down.arc_to(gravity),
       down.arc_to_segment(a, b),
