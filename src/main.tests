@@ -222,3 +222,13 @@ test "an angle that's out of range or given twice is a wrong option" with scenar
     expect refusal.exit_code == 2 and refusal.stdout == "" and refusal.stderr.contains("rock")
   })
 }
+
+test "a larger angle can lower a side's tipping slope, as the help says" with scenarios {
+  corners = prism([(-60, 1), (-10, 0), (60, 0), (160, 10), (160, 300), (-60, 300)], 300)
+  input = product_file(corners, Point(0, 0, 100))
+  with_tool(() => {
+    expect run_command("- -r 2", input: input).stdout.contains("\nS3    29.81°   1.15°")
+    expect run_command("- -r 6", input: input).stdout.contains("\nS3    25.50°   5.72°")
+    expect run_command("--help").stdout.contains("can lower a side's tipping slope")
+  })
+}
