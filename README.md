@@ -52,7 +52,50 @@ in any one unit.
 for a wrong option or an unreadable file, and 3 if the report couldn't be written.
 
 A ball with 100,000 corners takes about 4 seconds and 230 MB, and is the slowest shape of that size
-that has been tried.
+that has been tried. With `--rock`, it takes up to half as long again, and 340 MB.
+
+## Rocking
+
+A measured product isn't flat. A 400 x 300 x 200 carton has six poses approved at 15°, but with its
+corners off by a millimeter it usually has none. Each side becomes two triangles that "tip" at under
+1°, though it only rocks from one to the other.
+
+`--rock ANGLE`, or `-r`, says how far the product may rock and still count as lying on the same side.
+It's written like a slope, from 0° to 10°, and can be given once.
+
+    tmp/rests examples/measured-carton.txt --rock 2 --slope 15 --slope -30
+
+After the same three tables of faces, that prints:
+
+    Sides:
+    Side  Tips at  Rocks by  Over edge  Falls onto  Faces
+    S1    32.43°   0.64°     1-2        S2          F1 F4
+    S2    55.68°   0.48°     4-3        S5          F2 F7
+    S3    26.44°   0.01°     5-8        S6          F3 F5
+    S4    25.34°   0.70°     7-6        S6          F6 F9
+    S5    32.43°   0.64°     3-4        S2          F8 F10
+    S6    55.29°   0.72°     7-8        S5          F11 F12
+
+    Belt slopes:
+    Slope  Sides that survive
+    15°    S1 S2 S3 S4 S5 S6
+    -30°   S1 S2 S5 S6
+
+    Approved for this conveyor: S1 S2 S5 S6
+
+The stable pose with the lowest center starts a group. The group takes every face that leans at most
+ANGLE from that one, and is joined to it through such faces. Then the next pose that isn't taken
+starts another.
+
+- A group **rocks by** its greatest lean, which is shown rounded up.
+- It **tips at** its reach less what it rocks by, which is shown rounded down. Its reach is the
+  smallest angle, seen from the center, between straight down on the starting face and its rim.
+- It's a side only if it tips at a steeper slope than each of its stable faces does alone. Otherwise
+  each of those is a side by itself, and its other faces are in no side.
+
+**A larger ANGLE can lower a side's tipping slope,** since a side that takes another face may rock
+further and reach no further. So give an ANGLE that just covers the unevenness. No ANGLE loses an
+approval that a pose has without the option.
 
 ## How far to trust it
 
@@ -78,6 +121,17 @@ product gets a report at all is only tested.
 - An approved pose can't topple: on any listed slope or a gentler one, however it's turned, its
   weight holds it back from every edge.
 
+**Proved, of sides:**
+- Every stable pose is in exactly one side, and no face is in two.
+- A side is one stable pose, or a group that tips later than each of its stable faces. A group rocks
+  by its greatest lean from one of those faces, and its reach is the least of any point on its rim.
+  Its tipping edges are all the rim's edges that tie.
+- It survives a slope exactly when that's less than it tips at, and is approved exactly when there
+  are slopes and it survives them all.
+- An approved side can't topple: on any listed slope or a gentler one, however it's turned and
+  whichever of its faces it lies on, the plumb line from the center is strictly inside its rim.
+- If a pose is approved, so is its side.
+
 **Proved, of a slope as you type it:** a grade, and 0°, 30°, 45° and 60°, are judged as exactly that
 angle, uphill or down. Other degrees are checked, as below.
 
@@ -86,7 +140,10 @@ angle, uphill or down. Other degrees are checked, as below.
   with its own edges and corners. "Falls onto" names the neighbor across the tipping edge, and marks
   it if it isn't stable.
 - Each slope's row names just the poses that survive it, and the last line just the approved ones.
-- When the exit code is 0, what was printed is the report on the product and the slopes that were
+  With `--rock`, they name sides in the same way.
+- Each side has one entry, with its own faces and tipping edges. "Falls onto" names the side of the
+  face across the edge, or that face if it's in none.
+- When the exit code is 0, what was printed is the report on the product and the options that were
   read.
 
 **Checked on every run.** If one of these failed, it would be a bug, and `rests` would stop with
@@ -107,5 +164,12 @@ exit code 101 and no report.
 - That degrees are rounded up by less than 10⁻¹¹ of a degree, and that the degrees shown are rounded
   down. Both are compared with angles that are worked out another way, including all 9,000 that a
   report can show.
+- Which face starts a group and which faces it takes, that a group which tips later than its stable
+  faces does become a side, and the order of the sides and their faces. These are compared with a
+  slow model, on pebbles, cartons and cones.
+- Reading `--rock`'s ANGLE. That a lean is compared with it exactly, even in degrees, and that a
+  group's two angles are shown rounded from their exact values. A side of one face shows its pose's
+  slope.
 - Laying the report's entries and rows out in tables, under their headings, with little padding.
-- That awkward shapes take less than three times as long as a ball with as many corners.
+- That awkward shapes take less than three times as long as a ball with as many corners, and
+  that `--rock` takes less than three times as long as a run without it.
