@@ -33,18 +33,12 @@ None.
 - A product is refused if it's flat, or if its center is outside the hull or on its surface.
 
 With `--rock ANGLE`:
-- ANGLE is written like a slope, from 0° to 10°. Any other value, or a second one, is a wrong option.
-- Stable poses start groups in order of the center's height, lowest first, with ties by face number.
-  A group takes every untaken face that leans at most ANGLE from its starting face, and is joined to
-  that through such faces. A lean is compared with ANGLE exactly.
-- A group tips at its reach less its greatest lean. Its reach is the smallest angle, seen from the
-  center, between straight down on the starting face and any point on its rim.
-- A group is a side only if it tips at a strictly steeper slope than each of its stable faces.
-  Otherwise each of those is a side by itself, and its other faces stay taken but are in no side.
+- Stable poses whose centers are equally high start groups in order of their face numbers.
+- A group takes faces whether they're stable or not, but never one that an earlier group took, even
+  if that group didn't become a side.
+- A group's rim is its faces' edges that border a face outside it, so it goes around any hole too.
 - Sides are numbered in order of their lowest faces, and list their faces by number.
 - Every rim edge that holds a point at the reach gets a row, in order of the faces and then as each
   face's corners run.
-- "Tips at" is rounded down and "Rocks by" up, from the exact angles. A side of one face shows the
-  same slope as its pose.
 - A side that falls onto a face that's in no side names that face, marked as balanced or unstable.
-- The belt slopes and the last line name sides instead of poses.
+- The table of sides is printed even with no slopes.

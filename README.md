@@ -52,7 +52,7 @@ in any one unit.
 for a wrong option or an unreadable file, and 3 if the report couldn't be written.
 
 A ball with 100,000 corners takes about 4 seconds and 230 MB, and is the slowest shape of that size
-that has been tried. With `--rock`, it takes up to half as long again, and 340 MB.
+that has been tried. With `--rock`, it takes up to about twice as long, and 340 MB.
 
 ## Rocking
 
@@ -60,8 +60,8 @@ A measured product isn't flat. A 400 x 300 x 200 carton has six poses approved a
 corners off by a millimeter it usually has none. Each side becomes two triangles that "tip" at under
 1°, though it only rocks from one to the other.
 
-`--rock ANGLE`, or `-r`, says how far the product may rock and still count as lying on the same side.
-It's written like a slope, from 0° to 10°, and can be given once.
+`--rock ANGLE`, or `-r`, says how far the product may rock and still count as lying on the same
+side. It's written like a slope, from 0° to 10°, and can be given once.
 
     tmp/rests examples/measured-carton.txt --rock 2 --slope 15 --slope -30
 
