@@ -17,6 +17,8 @@ None.
 8. Every stable pose is in exactly one side, and no face is in two.
 9. Allowing rocking never loses an approval: if a pose is approved without it, its side is approved
    with it.
+10. With a margin, rules 5 to 7 and 9 hold at each listed slope plus the margin.
+11. A margin changes nothing in the tables of faces and sides.
 
 ## Other rules
 - The worst heading counts: a pose or a side passes a slope only if it stands however it's turned.
@@ -42,3 +44,11 @@ With `--rock ANGLE`:
   face's corners run.
 - A side that falls onto a face that's in no side names that face, marked as balanced or unstable.
 - The table of sides is printed even with no slopes.
+
+With `--margin ANGLE`:
+- It makes a decline steeper too, so -25° with a margin of 3° is judged at 28°.
+- A slope and a margin in degrees add up before anything is rounded, and are judged just as a slope
+  of their sum is. The grades 0% and 100% count as 0° and 45° in that.
+- A sum that's exactly the tipping slope fails, and so does any sum of 90° or more.
+- The heading of the slopes shows the margin as a slope is shown, even if it's 0. With no slopes, it
+  isn't shown.
