@@ -70,6 +70,8 @@ fn of_squares(rise_squared: i128, run_squared: i128) -> Angle {
   }
 }
 
+pub fn right() -> Angle { of_squares(1, 0) }
+
 // A fall gives the same angle as a rise.
 pub fn of_gradient(rise: Int, run: Int) -> Angle {
   require run > 0
@@ -153,8 +155,14 @@ fn estimate(degrees: Degrees) -> Angle {
   if degrees == 45 { return of_squares(1, 1) }
   if degrees == 60 { return of_squares(3, 1) }
 
+  (rise, run) = estimate_gradient(degrees)
+  of_gradient(rise, run)
+}
+
+// Returns a rise and a run that are a little too steep.
+pub fn estimate_gradient(degrees: Degrees) -> (Int, Int) {
   radians = (F64(degrees.units) / 1e9).to_radians()
-  of_gradient(scaled(radians.sin()) + rounding_margin, scaled(radians.cos()) - rounding_margin)
+  (scaled(radians.sin()) + rounding_margin, scaled(radians.cos()) - rounding_margin)
 }
 
 // A scaled sine or cosine is off by less than 2, so this leaves plenty to spare.
