@@ -1,12 +1,13 @@
 // Belt slopes, and which poses get through them.
-import ./angle { Amount, Angle, Degrees }
+import ./angle { Amount, Angle, Degrees, Typed }
 import ./hull { Face }
 import ./ideal
 import ./pose { Pose, Tipping }
 import ./space { Point }
 
-// A product may face any way on the belt, so a decline has the same angle as an incline.
-pub data Slope { label: Text, angle: Angle }
+// `angle` is what the slope is judged at, which a margin makes steeper than what was typed. A
+// product may face any way on the belt, so a decline has the same angle as an incline.
+pub data Slope { label: Text, typed: Typed, angle: Angle }
 
 pub Slope is Shown {
   fn text(self) -> Text { @label }
@@ -36,10 +37,12 @@ pub Slope is FromText {
       }
     }
 
-    match try angle.read(text) {
-      :grade(grade) => Slope { label: "{shortest(grade)}%", angle: angle.of_grade(grade) }
+    typed = try angle.read(text)
+    match typed {
+      :grade(grade) => Slope { label: "{shortest(grade)}%", typed, angle: angle.of_grade(grade) }
       :degrees(degrees) if -90 < degrees < 90 => Slope {
         label: "{shortest(degrees)}°",
+        typed,
         angle: angle.of_degrees(degrees.abs()),
       }
       :degrees(_) => none
