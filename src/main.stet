@@ -1,6 +1,7 @@
 import cli
 import io
 import ./conveyor { Slope }
+import ./margin { Margin }
 import ./product { BadLine, BadShape }
 import ./report
 import ./rock { Rock }
@@ -11,6 +12,9 @@ import ./rock { Rock }
 // FILE has a line "corner X Y Z" for each corner point, and one line "center X Y Z" for the center
 // of mass, in whole units. The report numbers the corners from 1, in the order of their lines.
 //
+// A belt jolts, starts and stops. With --margin 3, a slope of 12° or -12° is judged as 15° is. It's
+// the angles that add, even for grades, and the report shows the slopes as they were given.
+//
 // A measured product isn't flat. If a carton's corners are off by a millimeter, each of its sides
 // is two faces that tip at under 1°, though it only rocks from one to the other. With --rock 2,
 // faces that lean by up to 2° count as one side, and the slopes are judged on sides. A larger ANGLE
@@ -18,11 +22,15 @@ import ./rock { Rock }
 data Options {
   file: cli.FileOrDash,  // the product, or - for standard input
   slopes: List<Slope>,   // a belt slope in degrees (12.5) or as a grade (20%)
+  margin: Margin?,       // added to each slope, from 0° to 45°, or from 0% to 100%
   rock: Rock?,           // how far it may rock on one side, written like a slope, from 0° to 10°
 }
 
 Options is cli.Cli {
-  file as "FILE", slopes as "-s --slope SLOPE", rock as "-r --rock ANGLE"
+  file as "FILE",
+  slopes as "-s --slope SLOPE",
+  margin as "-m --margin ANGLE",
+  rock as "-r --rock ANGLE"
 }
 
 const bad_product: u8 = 1
@@ -34,7 +42,7 @@ fn main() -> u8 {
   claim if result == 0 {
     any cli.read<Options>(_, _, _, _, _) returned options {
       any product.parse(_) returned item {
-        io.printed() == report.write(item, options.slopes, options.rock)
+        io.printed() == report.write(item, options.slopes, options.rock, options.margin)
       }
     }
   }
@@ -52,7 +60,9 @@ fn main() -> u8 {
     }
   }
 
-  io.with_stdout(add => add(report.write(item, options.slopes, options.rock))) catch e {
+  io.with_stdout(
+    add => add(report.write(item, options.slopes, options.rock, options.margin))
+  ) catch e {
     return io.report(output_lost, "rests: the report is incomplete: {e}")
   }
 

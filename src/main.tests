@@ -232,3 +232,121 @@ test "a larger angle can lower a side's tipping slope, as the help says" with sc
     expect run_command("--help").stdout.contains("can lower a side's tipping slope")
   })
 }
+
+// The tables of faces and sides are those that the product has with no slopes and no margin.
+fn expect_verdict(input: Str, options: Str, verdict: Str, rock: Str = "") {
+  with_tool(() => {
+    tables = run_command("- {rock}", input: input).stdout
+    expect run_command("- {rock} {options}", input: input)
+      == CommandResult { stdout: "{tables}\n{verdict}" }
+  })
+}
+
+test "a margin is added to each slope, and the rows show the slopes as given" with scenarios {
+  verdict = """
+    Belt slopes, with a margin of 3°:
+    Slope  Poses that survive
+    10°    F1 F3 F6 F7
+    20°    F1 F3 F6
+
+    Approved for this conveyor: F1 F3 F6
+
+    """
+  expect_verdict(block, "--slope 10 --slope 20 --margin 3", verdict)
+}
+
+// The center is in the middle, and the corners are numbered with z changing first and x last.
+fn even_box(width: Int, depth: Int, height: Int) -> Text {
+  corners = box(width, depth, height).sorted_by(point => (point.x, point.y, point.z))
+  product_file(corners, Point(width / 2, depth / 2, height / 2))
+}
+
+test "a sum that's exactly the tipping slope fails" with scenarios {
+  verdict = """
+    Belt slopes, with a margin of 5°:
+    Slope   Poses that survive
+    39.99°  F1 F2 F4 F6
+    40°     none
+
+    Approved for this conveyor: none
+
+    """
+  expect_verdict(even_box(100, 200, 100), "-m 5 --slope 39.99 --slope 40", verdict)
+}
+
+// F2 and F4 tip at a gradient of 25 in 99, which is exactly the sum of 20% and 5%.
+test "it's the angles that add, however they're written" with scenarios {
+  verdict = """
+    Belt slopes, with a margin of 5%:
+    Slope   Poses that survive
+    19.99%  F1 F2 F3 F4 F5 F6
+    20%     F1 F3 F5 F6
+    11.3°   F1 F2 F3 F4 F5 F6
+
+    Approved for this conveyor: F1 F3 F5 F6
+
+    """
+  options = "--margin 5% --slope 19.99% --slope 20% --slope 11.3"
+  expect_verdict(even_box(50, 120, 198), options, verdict)
+}
+
+test "sides are judged with the margin too" with scenarios {
+  verdict = """
+    Belt slopes, with a margin of 2.5°:
+    Slope  Sides that survive
+    15°    S1 S2 S3 S4 S5 S6
+    23°    S1 S2 S3 S5 S6
+    50%    S1 S2 S5 S6
+
+    Approved for this conveyor: S1 S2 S5 S6
+
+    """
+  expect_verdict(carton, "--margin 2.50 --slope 15 --slope 23 --slope 50%", verdict, "--rock 2")
+}
+
+test "a sum of 90° or more is no mistake, but nothing survives it" with scenarios {
+  verdict = """
+    Belt slopes, with a margin of 45°:
+    Slope  Poses that survive
+    0°     F2 F4
+    43°    F2 F4
+    45°    none
+    50°    none
+
+    Approved for this conveyor: none
+
+    """
+  options = "--slope 0 --slope 43 --slope 45 --slope 50 --margin 45"
+  expect_verdict(even_box(600, 400, 10), options, verdict)
+}
+
+test "a margin of 0 changes only the heading" with scenarios {
+  zero = each("0°", "0%")
+  expected = block_report.replace("Belt slopes:", "Belt slopes, with a margin of {zero}:")
+  with_tool(() => {
+    expect run_command("block -s 10 -s -25 -s 70% -m {zero}") == CommandResult { stdout: expected }
+  })
+}
+
+test "with no slopes, the margin isn't shown" with scenarios {
+  command = each("block", "carton --rock 2")
+  with_tool(() => {
+    expect run_command("{command} --margin 3")
+      == CommandResult { stdout: run_command(command).stdout }
+  })
+}
+
+test "a margin that's out of range or given twice is a wrong option" with scenarios {
+  options = each("--margin -1", "--margin 100.01%", "-m 45.01", "--margin 1 -m 1", "--margin")
+  with_tool(() => {
+    refusal = run_command("block --slope 10 {options}")
+    expect refusal.exit_code == 2 and refusal.stdout == "" and refusal.stderr.contains("margin")
+  })
+}
+
+test "the help explains the margin" with scenarios {
+  with_tool(() => {
+    help = run_command("--help").stdout
+    expect help.contains("-m, --margin ANGLE") and help.contains("With --margin 3")
+  })
+}

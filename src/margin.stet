@@ -23,6 +23,11 @@ pub Margin is FromText {
   }
 }
 
+// Returns the slopes as they're judged.
+pub fn add_to_each(margin: Margin?, slopes: [Slope]) -> List<Slope> {
+  slopes.map(slope => if margin is some(extra) { extra.add_to(slope) } else { slope })
+}
+
 // The slope keeps its label, and is judged at the sum of the two angles.
 pub fn Margin.add_to(self, slope: Slope) -> Slope {
   Slope { ..slope, angle: sum(slope.typed, @slope.typed) }

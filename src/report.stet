@@ -1,15 +1,17 @@
 // Lays out the report.
 import unicode
 import ./conveyor { Slope }
+import ./margin { Margin, add_to_each }
 import ./product { Product }
 import ./rock { Rock }
 import ./survey { Entry, Findings, Row, SideSurvey, Survey, Verdict }
 
-pub fn write(item: Product, slopes: [Slope], rock: Rock? = none) -> Text {
+pub fn write(item: Product, slopes: [Slope], rock: Rock? = none, margin: Margin? = none) -> Text {
   claim if slopes.size > 0 and rock is none {
     result.ends_with(
       "\nApproved for this conveyor: "
-        + Survey(item).names_where(standing => conveyor.approves(standing, slopes))
+        + Survey(item)
+          .names_where(standing => conveyor.approves(standing, add_to_each(margin, slopes)))
         + "\n"
     )
   }
@@ -17,20 +19,22 @@ pub fn write(item: Product, slopes: [Slope], rock: Rock? = none) -> Text {
   claim if slopes.size > 0 and rock is some(limit) {
     result.ends_with(
       "\nApproved for this conveyor: "
-        + SideSurvey(item, Survey(item), limit).names_where(found => found.is_approved(slopes))
+        + SideSurvey(item, Survey(item), limit)
+          .names_where(found => found.is_approved(add_to_each(margin, slopes)))
         + "\n"
     )
   }
 
+  judged = add_to_each(margin, slopes)
   poses = Survey(item)
   var text = face_tables(poses.findings())
   if rock is some(limit) {
     sides = SideSurvey(item, poses, limit)
     headings: Row = ["Side", "Tips at", "Rocks by", "Over edge", "Falls onto", "Faces"]
     text.add("\n{section("Sides", headings, all_rows(sides.entries()))}")
-    add_verdict(edit text, "Sides that survive", sides.verdict(slopes))
+    add_verdict(edit text, margin, "Sides that survive", sides.verdict(judged))
   } else {
-    add_verdict(edit text, "Poses that survive", poses.verdict(slopes))
+    add_verdict(edit text, margin, "Poses that survive", poses.verdict(judged))
   }
 
   text
@@ -50,10 +54,16 @@ fn face_tables(take findings: Findings) -> Text {
 }
 
 // With no slopes, there's no verdict.
-fn add_verdict(edit text: Text, heading: Str, take verdict: Verdict) {
+fn add_verdict(edit text: Text, margin: Margin?, heading: Str, take verdict: Verdict) {
   Verdict { survivors, approved } = take verdict
   if survivors.is_empty() { return }
-  text.add("\n{section("Belt slopes", ["Slope", heading], survivors)}")
+  title = if margin is some(extra) {
+    "Belt slopes, with a margin of {extra}"
+  } else {
+    "Belt slopes"
+  }
+
+  text.add("\n{section(title, ["Slope", heading], survivors)}")
   text.add("\nApproved for this conveyor: {approved}\n")
 }
 
