@@ -1,7 +1,8 @@
 import math { tau }
 import random
+import ./arc
 import ./hull { Edge, Face }
-import ./pose { Pose }
+import ./pose { Pose, Tipping }
 import ./shapes { GridPoint, Unit, box }
 import ./side_model
 import ./space { Point }
@@ -54,8 +55,14 @@ fn model_section(title: Str, headings: Str, rows: Str) -> Text {
   if rows.is_empty() { "{title}: none\n\n" } else { "{title}:\n{headings}\n{rows}\n" }
 }
 
+// Compares with the two angles as they are, and never works out their sum.
+fn model_passes(slope: Slope, margin: Margin?, tipping: Tipping) -> Bool {
+  extra = margin else return slope.angle.is_below(tipping.slope)
+  arc.compare_sum(arc.of(slope.angle), arc.of(extra.slope.angle), arc.of(tipping.slope)) < 0
+}
+
 // The whole report, with one space between its columns.
-fn model_report(item: Product, slopes: [Slope]) -> Text {
+fn model_report(item: Product, slopes: [Slope], margin: Margin?) -> Text {
   poses = item.faces.map(face => pose.on(face, item.center))
   var stable = "", balanced = "", unstable = "", approved = ""
   var survivors: List<Text> = List.filled(slopes.size, "")
@@ -70,7 +77,7 @@ fn model_report(item: Product, slopes: [Slope]) -> Text {
         stable.add("{name} {tipping.slope.floor_degrees()}° {falls[0]} {corners}\n")
         for fall in falls[1..] { stable.add("{fall}\n") }
 
-        passes = slopes.map(slope => slope.angle.is_below(tipping.slope))
+        passes = slopes.map(slope => model_passes(slope, margin, tipping))
         for i in 0..slopes.size {
           if passes[i] { survivors[i].add(" {name}") }
         }
@@ -81,10 +88,11 @@ fn model_report(item: Product, slopes: [Slope]) -> Text {
   }
 
   belts = List.filled_by(slopes.size, i => "{slopes[i]}{or_none(survivors[i])}\n").join("")
+  with_margin = margin.map(extra => ", with a margin of {extra}") else ""
   model_section("Stable poses", "Face Tips at Over edge Falls onto Corners", stable)
     + model_section("Balanced exactly on an edge", "Face On edge Corners", balanced)
     + model_section("Unstable faces", "Face Center is beyond edge Corners", unstable)
-    + model_section("Belt slopes", "Slope Poses that survive", belts)
+    + model_section("Belt slopes{with_margin}", "Slope Poses that survive", belts)
     + "Approved for this conveyor:{or_none(approved)}\n"
 }
 
@@ -109,26 +117,37 @@ fn slopes_of(grades: [i8]) -> List<Slope> {
   grades.map(grade => Slope.read("{grade}%") else panic("that's a slope"))
 }
 
-fn expect_the_model_report(item: Product, grades: [i8]) {
+type MarginGrade = Int where 0 <= it <= 100
+
+fn expect_the_model_report(item: Product, grades: [i8], margin: MarginGrade) {
   slopes = slopes_of(grades)
-  expect without_padding(write(item, slopes)) == model_report(item, slopes)
+  expect without_padding(write(item, slopes)) == model_report(item, slopes, none)
+
+  extra = Margin.read("{margin}%") else panic("that's a margin")
+  expect without_padding(write(item, slopes, margin: extra)) == model_report(item, slopes, extra)
 }
 
 test "the printed report matches a model, where poses often tie or balance" (
   grid: List<GridPoint>,
   grades: [i8; 3],
+  margin: MarginGrade,
 ) {
   corners = grid.map(spot => spot.point()) + box(2, 2, 2)
-  expect_the_model_report(Product(corners, Point(1, 1, 1)), grades)
+  expect_the_model_report(Product(corners, Point(1, 1, 1)), grades, margin)
 }
 
 test "the printed report matches a model on a measured carton" (
   seed: u64,
   unit: Unit,
   grades: [i8; 2],
+  margin: MarginGrade,
 ) {
   var rng = random.new(seed)
-  expect_the_model_report(Product(shapes.measured_carton(edit rng, unit), Point(3, -2, 1)), grades)
+  expect_the_model_report(
+    Product(shapes.measured_carton(edit rng, unit), Point(3, -2, 1)),
+    grades,
+    margin,
+  )
 }
 
 // A cone whose base is nearly round, with a radius of a million. It leans by twice `reach`, so that
@@ -152,8 +171,9 @@ test "the printed report matches a model on a cone with many sides, however it l
   sides: Sides,
   reach: Reach,
   grades: [i8; 2],
+  margin: MarginGrade,
 ) {
-  expect_the_model_report(leaning_cone(sides, 250_000 * reach), grades)
+  expect_the_model_report(leaning_cone(sides, 250_000 * reach), grades, margin)
 }
 
 test "a leaning cone's report takes less than 100 bytes for each side" {
@@ -171,15 +191,23 @@ test "a long list of edges goes on in the rows below" {
 
 type RockGrade = Int where 0 <= it <= 17
 
-fn expect_the_model_sides(item: Product, rock: RockGrade, grades: [i8]) {
-  printed = write(item, slopes_of(grades), Rock.read("{rock}%"))
-  expect without_padding(printed)
-    == without_padding(write(item, [])) + "\n" + side_model.ending(item, rock, grades)
+fn expect_the_model_sides(item: Product, rock: RockGrade, grades: [i8], margin: MarginGrade) {
+  faces = without_padding(write(item, []))
+  (slopes, limit) = (slopes_of(grades), Rock.read("{rock}%"))
+  expect without_padding(write(item, slopes, limit))
+    == faces + "\n" + side_model.ending(item, rock, grades, none)
+  expect without_padding(write(item, slopes, limit, Margin.read("{margin}%")))
+    == faces + "\n" + side_model.ending(item, rock, grades, margin)
 }
 
-test "the sides match a model on a pebble" (seed: u64, rock: RockGrade, grades: [i8; 2]) {
+test "the sides match a model on a pebble" (
+  seed: u64,
+  rock: RockGrade,
+  grades: [i8; 2],
+  margin: MarginGrade,
+) {
   var rng = random.new(seed)
-  expect_the_model_sides(Product(shapes.pebble(edit rng), Point(0, 0, 0)), rock, grades)
+  expect_the_model_sides(Product(shapes.pebble(edit rng), Point(0, 0, 0)), rock, grades, margin)
 }
 
 test "the sides match a model on a measured carton" (
@@ -187,13 +215,14 @@ test "the sides match a model on a measured carton" (
   unit: Unit,
   rock: RockGrade,
   grades: [i8; 2],
+  margin: MarginGrade,
 ) {
   var rng = random.new(seed)
   item = Product(shapes.measured_carton(edit rng, unit), Point(3, -2, 1))
-  expect_the_model_sides(item, rock, grades)
+  expect_the_model_sides(item, rock, grades, margin)
 }
 
 test "the sides match a model on a cone with many sides, however it leans" {
   (sides, reach) = (each(31, 96), each(0, 1, 4, 12))
-  expect_the_model_sides(leaning_cone(sides, 250_000 * reach), each(5, 17), [1, -10])
+  expect_the_model_sides(leaning_cone(sides, 250_000 * reach), each(5, 17), [1, -10], 3)
 }

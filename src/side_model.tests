@@ -125,17 +125,19 @@ fn landing(sides: [ModelSide], poses: [Pose], at: Int) -> Text {
   if poses[at] is :balanced(_) { "F{at + 1} (balanced)" } else { "F{at + 1} (unstable)" }
 }
 
-fn survivors(sides: [ModelSide], grades: [i8]) -> Text {
+fn survivors(sides: [ModelSide], grades: [i8], margin: Turn) -> Text {
   var names = List<Text>()
   for at, side in sides {
-    if grades.all(percent => grade(percent).is_below(side.tips_at)) { names.push("S{at + 1}") }
+    if not margin.is_below(side.tips_at) { continue }
+    spare = side.tips_at.minus(margin)
+    if grades.all(percent => grade(percent).is_below(spare)) { names.push("S{at + 1}") }
   }
 
   if names.is_empty() { "none" } else { names.join(" ") }
 }
 
 // Returns the report from "Sides:" on, with one space between its columns. The angles are grades.
-pub fn ending(item: Product, rock: Int, grades: [i8]) -> Text {
+pub fn ending(item: Product, rock: Int, grades: [i8], margin: Int?) -> Text {
   poses = item.faces.map(face => pose.on(face, item.center))
   sides = model_sides(item, poses, grade(rock))
   var text = "Sides:\nSide Tips at Rocks by Over edge Falls onto Faces\n"
@@ -154,7 +156,13 @@ pub fn ending(item: Product, rock: Int, grades: [i8]) -> Text {
     for fall in falls[1..] { text.add("{fall}\n") }
   }
 
-  text.add("\nBelt slopes:\nSlope Sides that survive\n")
-  for percent in grades { text.add("{percent}% {survivors(sides, [percent])}\n") }
-  text + "\nApproved for this conveyor: {survivors(sides, grades)}\n"
+  extra = grade(margin else 0)
+  text.add("\nBelt slopes")
+  if margin is some(percent) { text.add(", with a margin of {percent}%") }
+  text.add(":\nSlope Sides that survive\n")
+  for percent in grades {
+    text.add("{percent}% {survivors(sides, [percent], extra)}\n")
+  }
+
+  text + "\nApproved for this conveyor: {survivors(sides, grades, extra)}\n"
 }
