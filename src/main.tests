@@ -350,3 +350,16 @@ test "the help explains the margin" with scenarios {
     expect help.contains("-m, --margin ANGLE") and help.contains("With --margin 3")
   })
 }
+
+// The floor rocks onto a ramp, and together they tip at exactly 45°, which is 60% plus 25%.
+test "a side that rocks fails at a sum that's exactly its tipping slope" with scenarios {
+  corners = prism([(-900, -100), (50, -100), (120, -90), (0, 900)], 900)
+  input = product_file(corners, Point(0, 0, 0))
+  (margin, gentler, tie) = each(("3", "41.999999999", "42"), ("25%", "59.999999999%", "60%"))
+  with_tool(() => {
+    output = run_command("- -r 10 -m {margin} -s {gentler} -s {tie}", input: input).stdout
+    expect output.contains("\nS3    45.00°   8.14°")
+    [.., survived, failed, _, _] = output.lines() else panic("there's a verdict")
+    expect survived.contains("S3") and not failed.contains("S3")
+  })
+}

@@ -72,6 +72,12 @@ assert result == (2 * COUNT - 4, "Approved for this conveyor: none"), result
 result = run(drum(), "--slope", "1", "--slope", "44.9")
 assert result == (COUNT // 2 + 2, "Approved for this conveyor: F2 F4"), result
 
+# Its ends tip at just under 45°, and 5% is 2.862°.
+result = run(drum(), "--slope", "42.13", "--margin", "5%")
+assert result == (COUNT // 2 + 2, "Approved for this conveyor: F2 F4"), result
+result = run(drum(), "--slope", "42.14", "--margin", "5%")
+assert result == (COUNT // 2 + 2, "Approved for this conveyor: none"), result
+
 # The center is beyond a third of the base's edges, and the sides near those are unstable too.
 result = run(leaning_cone(), "--slope", "1")
 assert result == (COUNT + 1, "Approved for this conveyor: none"), result

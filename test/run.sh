@@ -12,7 +12,8 @@ done > corners
 
 verdict() {
   { cat corners; echo "center $1"; } > cube
-  "$PROGRAM" cube --slope "$2" > report
+  shift
+  "$PROGRAM" cube --slope "$@" > report
   sed -n 's/^Approved for this conveyor: //p' report
 }
 
@@ -21,6 +22,12 @@ test "$(verdict '0 0 0' 45)" = none
 
 # Moving the center by one unit toward a face is enough for that pose to pass.
 test "$(verdict '-1 0 0' 45)" = F1
+
+# A slope and a margin that add up to 45° are judged as finely.
+for sum in '42 --margin 3' '-60% --margin 25%' '0 --margin 100%'; do
+  test "$(verdict '0 0 0' $sum)" = none
+  test "$(verdict '-1 0 0' $sum)" = F1
+done
 
 # F2 is the floor, and F6 is the wall near the center. The tangent of 10° is 0.1763269807084649734,
 # so the first center is a fraction of a unit too near that wall for F2 to pass.
