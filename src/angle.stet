@@ -70,7 +70,11 @@ fn of_squares(rise_squared: i128, run_squared: i128) -> Angle {
   }
 }
 
-pub fn right() -> Angle { of_squares(1, 0) }
+pub fn right() -> Angle {
+  claim result.value() == ideal.gradient(1, 0)
+
+  of_squares(1, 0)
+}
 
 // A fall gives the same angle as a rise.
 pub fn of_gradient(rise: Int, run: Int) -> Angle {

@@ -1,5 +1,5 @@
 // Vectors as a textbook has them, for claims to use. None of this is built into the program.
-part proofs/ideal, proofs/arcs, proofs/nearest
+part proofs/ideal, proofs/arcs, proofs/nearest, proofs/sums
 
 pub spec data Vector { x: Int, y: Int, z: Int }
 
@@ -51,6 +51,8 @@ pub spec data Angle { opposite_squared: Int, hypotenuse_squared: Int }
 pub spec fn gradient(rise: Int, run: Int) -> Angle {
   Angle { opposite_squared: rise * rise, hypotenuse_squared: rise * rise + run * run }
 }
+
+pub spec fn Angle.is_right(self) -> Bool { @opposite_squared == @hypotenuse_squared }
 
 pub spec data Fraction { top: Int, bottom: Int }
 
@@ -165,6 +167,18 @@ pub spec fn sum_is_below(a: Arc, b: Arc, total: Arc) -> Bool {
       * total.hypotenuse_squared,
     total.adjacent_squared * (a.hypotenuse_squared * b.hypotenuse_squared),
   )
+}
+
+// Whether this is a + b, or is a right angle if they come to more than that. Either way, it's below
+// just the angles that their sum is below.
+pub spec fn Angle.is_sum_of(self, a: Angle, b: Angle) -> Bool {
+  opaque
+
+  every limit: Angle {
+    if limit.arc().is_acute() {
+      @is_below(limit) == sum_is_below(a.arc(), b.arc(), limit.arc())
+    }
+  }
 }
 
 // Whether √x - √y > √z, where a negative z stands for -√|z|.
