@@ -24,6 +24,7 @@ pub Slope is FromText {
         some(grade) => result is some(slope)
           and slope.angle.value() == ideal.gradient(grade.units, 100 * 1_000_000_000)
           and slope.label == "{shortest(grade)}%"
+          and slope.typed == :grade(grade)
       }
     }
 
@@ -33,6 +34,7 @@ pub Slope is FromText {
           and slope.angle.is_at_least(degrees.abs())
           and slope.angle == angle.of_degrees(degrees.abs())
           and slope.label == "{shortest(degrees)}°"
+          and slope.typed == :degrees(degrees)
         else => result is none
       }
     }

@@ -2,6 +2,7 @@
 import ./angle { Amount, Angle, Degrees, Typed }
 import ./conveyor { Slope }
 import ./gradient { Gradient }
+import ./ideal
 
 pub type Margin { pub readonly slope: Slope }
 
@@ -14,6 +15,11 @@ pub Margin is FromText {
     "must be from 0 to 45 degrees (2.5) or a grade from 0% to 100%, with at most 9 decimal places"
 
   fn read(text: Str) -> Margin? {
+    claim match Slope.read(text) {
+      some(slope) if is_in_range(slope.typed) => result is some(margin) and margin.slope == slope
+      else => result is none
+    }
+
     slope = try Slope.read(text)
     match slope.typed {
       :degrees(degrees) if 0 <= degrees <= 45 => Margin { slope }
@@ -23,18 +29,36 @@ pub Margin is FromText {
   }
 }
 
+spec fn is_in_range(typed: Typed) -> Bool {
+  (typed is :degrees(degrees) and 0 <= degrees <= 45)
+    or (typed is :grade(grade) and 0 <= grade <= 100)
+}
+
 // Returns the slopes as they're judged.
 pub fn add_to_each(margin: Margin?, slopes: [Slope]) -> List<Slope> {
+  claim result.size == slopes.size
+  claim every i, slope in slopes {
+    result[i] == if margin is some(extra) { extra.add_to(slope) } else { slope }
+  }
+
   slopes.map(slope => if margin is some(extra) { extra.add_to(slope) } else { slope })
 }
 
 // The slope keeps its label, and is judged at the sum of the two angles.
 pub fn Margin.add_to(self, slope: Slope) -> Slope {
+  claim result.label == slope.label and result.angle == sum(slope.typed, @slope.typed)
+
   Slope { ..slope, angle: sum(slope.typed, @slope.typed) }
 }
 
 // A sum of 90° or more is judged as a right angle, which nothing survives.
 fn sum(a: Typed, b: Typed) -> Angle {
+  claim match (in_degrees(a), in_degrees(b)) {
+    (some(first), some(second)) if first + second >= 90 => result.value().is_right()
+    (some(first), some(second)) => result == angle.of_degrees(first + second)
+    else => result.value().is_sum_of(as_gradient(a).value(), as_gradient(b).value())
+  }
+
   // Degrees are added before they're rounded, so that 12° and 3° are judged just as 15° is.
   if in_degrees(a) is some(first) and in_degrees(b) is some(second) {
     return if first + second < 90 { angle.of_degrees(first + second) } else { angle.right() }
@@ -45,6 +69,15 @@ fn sum(a: Typed, b: Typed) -> Angle {
 
 // 0% and 100% are the only grades that a decimal number of degrees can name.
 fn in_degrees(typed: Typed) -> Degrees? {
+  claim if typed is :degrees(degrees) { result is some(size) and size.units == degrees.units.abs() }
+  claim if typed is :grade(grade) {
+    (result is none) == (grade != 0 and grade != 100 and grade != -100)
+  }
+
+  claim if typed is :grade(grade) and result is some(size) {
+    (size == 0 or size == 45) and angle.of_grade(grade).is_at_least(size)
+  }
+
   match typed {
     :degrees(degrees) => degrees.abs()
     :grade(grade) if grade == 0 => 0
@@ -54,6 +87,11 @@ fn in_degrees(typed: Typed) -> Degrees? {
 }
 
 fn as_gradient(typed: Typed) -> Gradient {
+  claim match typed {
+    :degrees(degrees) => result == gradient.of_degrees(degrees.abs())
+    :grade(grade) => result.value() == ideal.gradient(grade.units, 100 * 1_000_000_000)
+  }
+
   match typed {
     :degrees(degrees) => gradient.of_degrees(degrees.abs())
     :grade(grade) => gradient.of_grade(grade)

@@ -25,13 +25,22 @@ pub fn write(item: Product, slopes: [Slope], rock: Rock? = none, margin: Margin?
     )
   }
 
+  // A margin changes nothing in the tables of faces and sides, which are made without it.
+  claim if rock is none { result.starts_with(face_tables(Survey(item).findings())) }
+  claim if rock is some(limit) {
+    result.starts_with(
+      face_tables(Survey(item).findings())
+        + "\n"
+        + side_table(SideSurvey(item, Survey(item), limit))
+    )
+  }
+
   judged = add_to_each(margin, slopes)
   poses = Survey(item)
   var text = face_tables(poses.findings())
   if rock is some(limit) {
     sides = SideSurvey(item, poses, limit)
-    headings: Row = ["Side", "Tips at", "Rocks by", "Over edge", "Falls onto", "Faces"]
-    text.add("\n{section("Sides", headings, all_rows(sides.entries()))}")
+    text.add("\n{side_table(sides)}")
     add_verdict(edit text, margin, "Sides that survive", sides.verdict(judged))
   } else {
     add_verdict(edit text, margin, "Poses that survive", poses.verdict(judged))
@@ -51,6 +60,11 @@ fn face_tables(take findings: Findings) -> Text {
     section("Balanced exactly on an edge", ["Face", "On edge", "Corners"], all_rows(balanced)),
     section("Unstable faces", ["Face", "Center is beyond edge", "Corners"], all_rows(unstable)),
   ].join("\n")
+}
+
+fn side_table(sides: SideSurvey) -> Text {
+  headings: Row = ["Side", "Tips at", "Rocks by", "Over edge", "Falls onto", "Faces"]
+  section("Sides", headings, all_rows(sides.entries()))
 }
 
 // With no slopes, there's no verdict.
