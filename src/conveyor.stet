@@ -58,6 +58,7 @@ fn shortest(amount: Amount) -> Text { amount.text().without_trailing_zeros() }
 pub fn survives(standing: Pose, slope: Slope) -> Bool {
   claim result
     == (standing is :stable(tipping) and slope.angle.value().is_below(tipping.slope.value()))
+  claim if slope.angle.value().is_right() { not result }
 
   standing is :stable(tipping) and slope.angle.is_below(tipping.slope)
 }

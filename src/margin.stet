@@ -67,6 +67,29 @@ fn sum(a: Typed, b: Typed) -> Angle {
   gradient.sum(as_gradient(a), as_gradient(b))
 }
 
+// Let the belt lean from a face's normal by up to the slope, and let a jolt turn gravity by up to
+// the margin more, each in any direction. Gravity is then within the angle that's judged, and
+// neither an approved pose nor an approved side topples within that. (Two angles in degrees are
+// simply judged as their sum is.)
+pub proof fn allows_for_a_jolt(
+  margin: Margin,
+  slope: Slope,
+  judged: ideal.Angle,
+  normal: ideal.Vector,
+  steady: ideal.Vector,
+  jolted: ideal.Vector,
+) {
+  spec (belt, jolt) = (as_gradient(slope.typed).value(), as_gradient(margin.slope.typed).value())
+
+  require margin.add_to(slope) returns _ and judged == margin.add_to(slope).angle.value()
+  require in_degrees(slope.typed) is none or in_degrees(margin.slope.typed) is none
+  require steady.is_within(belt, normal), jolted.is_within(jolt, steady)
+
+  claim judged.is_right() or jolted.is_within(judged, normal)
+
+  ideal.leans_add(jolted, steady, normal, belt, jolt, judged)
+}
+
 // 0% and 100% are the only grades that a decimal number of degrees can name.
 fn in_degrees(typed: Typed) -> Degrees? {
   claim if typed is :degrees(degrees) { result is some(size) and size.units == degrees.units.abs() }

@@ -214,6 +214,26 @@ pub proof fn approved_side_never_topples(
   }
 }
 
+// No side survives a right angle, even if its reach is more than that.
+pub proof fn no_side_survives_a_right_angle(
+  item: Product,
+  poses: [Pose],
+  side: Side,
+  slope: Slope,
+) {
+  require side.is_sound(item, poses), slope.angle.value().is_right()
+
+  claim not side.tips_above(slope.angle.value())
+
+  if side.stance is :rocking(together) {
+    prove every start in side.faces {
+      if together.is_measure_of(item, start, side.faces) { not together.holds(slope.angle.value()) }
+    } by {
+      falls_at_a_right_angle(item, side.faces, start, together, slope)
+    }
+  }
+}
+
 // Straight down from the center is strictly inside the starting face, and gravity is nearer to
 // straight down than any point on the rim is.
 pub spec fn is_inside_rim(

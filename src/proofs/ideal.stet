@@ -191,6 +191,7 @@ pub proof fn below_is_apart(plane: Plane, level: Vector, below: Vector) {
   require plane.height(level) == 0, plane.height(below) < 0
 
   claim plane.normal.length_squared() > 0 and level.minus(below).length_squared() > 0
+  claim level.minus(below).dot(plane.normal) > 0
 
   has_length(plane.normal, level.minus(below))
 }

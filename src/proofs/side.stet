@@ -48,6 +48,41 @@ proof fn stays_inside_rim(
   }
 }
 
+// Every corner of a face is less than 90° from its normal, so gravity can point straight at the
+// rim.
+proof fn falls_at_a_right_angle(
+  item: Product,
+  members: [Size],
+  start: Size,
+  together: Rocking,
+  slope: Slope,
+) {
+  require together.is_measure_of(item, start, members), slope.angle.value().is_right()
+
+  claim not together.holds(slope.angle.value())
+
+  rim = rocking.rim_of(item.faces, members)
+  prove rim.size > 0
+  edge = rim[0]
+  prove any at in members { item.faces[at].edges.has(edge) }
+  prove every at in members {
+    if item.faces[at].edges.has(edge) { not together.holds(slope.angle.value()) }
+  } by {
+    (base, face) = (item.faces[start], item.faces[at])
+    stands_clear(item, base)
+    stands_clear(item, face)
+    ideal.reach_is_short_of_right(
+      rocking.way_to(edge.start, item.center),
+      rocking.way_to(edge.end, item.center),
+      face.plane.normal.value(),
+      base.plane.normal.value(),
+      slope.angle.value(),
+      together.rocks_by.value(),
+      together.reach.value(),
+    )
+  }
+}
+
 spec fn is_apart(edge: Edge, center: Point) -> Bool {
   opaque
 
@@ -63,6 +98,9 @@ proof fn stands_clear(item: Product, face: Face) {
   require item.faces.has(face)
 
   claim face.plane.normal.value().length_squared() > 0 and is_clear(face, item.center)
+  claim every edge in face.edges {
+    rocking.way_to(edge.start, item.center).dot(face.plane.normal.value()) > 0
+  }
 
   (plane, center) = (face.plane.value(), item.center.value())
   prove every corners: List<Point> {
@@ -76,7 +114,9 @@ proof fn stands_clear(item: Product, face: Face) {
   }
 
   ideal.below_is_apart(plane, face.edges[0].start.point.value(), center)
-  prove every edge in face.edges { is_apart(edge, item.center) } by {
+  prove every edge in face.edges {
+    is_apart(edge, item.center) and rocking.way_to(edge.start, item.center).dot(plane.normal) > 0
+  } by {
     ideal.below_is_apart(plane, edge.start.point.value(), center)
     ideal.below_is_apart(plane, edge.end.point.value(), center)
   }

@@ -58,3 +58,75 @@ proof fn excess_by_factors(x: Int, y: Int, z: Int, low: Int, high: Int) {
 
   claim roots_exceed(x, y, z) == (gap > 0 and low > 0)
 }
+
+// A direction that's within b of one that's within a of the axis is within their sum of the axis.
+pub proof fn leans_add(
+  direction: Vector,
+  via: Vector,
+  axis: Vector,
+  a: Angle,
+  b: Angle,
+  total: Angle,
+) {
+  require a.arc().is_acute(), b.arc().is_acute(), total.arc().is_acute(), total.is_sum_of(a, b)
+  require via.is_within(a, axis), direction.is_within(b, via)
+
+  claim total.is_right() or direction.is_within(total, axis)
+
+  if total.is_right() { return }
+  has_length(via, axis)
+  has_length(direction, via)
+  arc_is_valid(via, axis)
+  arc_is_valid(direction, axis)
+  within_as_arc(via, axis, a)
+
+  right = gradient(1, 0)
+  prove total.is_below(right)
+  prove sum_is_below(a.arc(), b.arc(), right.arc())
+  sum_commutes(a.arc(), b.arc(), right.arc())
+  stays_within_reach(direction, via, axis, b, a.arc(), right.arc())
+  prove direction.dot(axis) > 0
+
+  lagrange_identity(direction, axis)
+  tilt = Angle {
+    opposite_squared: direction.cross(axis).length_squared(),
+    hypotenuse_squared: direction.length_squared() * axis.length_squared(),
+  }
+
+  prove tilt.arc() == direction.arc_to(axis)
+  if total.is_below(tilt) {
+    prove sum_is_below(a.arc(), b.arc(), tilt.arc())
+    sum_commutes(a.arc(), b.arc(), tilt.arc())
+    stays_within_reach(direction, via, axis, b, a.arc(), tilt.arc())
+  }
+}
+
+// The segment from a to b starts on a face that leans from `down` by at most `rock`. So it's less
+// than a right angle more than that from `down`.
+pub proof fn reach_is_short_of_right(
+  a: Vector,
+  b: Vector,
+  normal: Vector,
+  down: Vector,
+  right: Angle,
+  rock: Arc,
+  reach: Arc,
+) {
+  require down.length_squared() > 0, b.length_squared() > 0, a.dot(normal) > 0
+  require right.is_right(), right.hypotenuse_squared > 0, reach.is_valid()
+  require not rock.is_below(down.arc_to(normal)), not down.arc_to_segment(a, b).is_below(reach)
+
+  claim not (rock.is_acute() and sum_is_below(right.arc(), rock, reach))
+
+  if rock.is_acute() and sum_is_below(right.arc(), rock, reach) {
+    has_length(a, normal)
+    lagrange_identity(a, normal)
+    prove a.is_within(right, normal)
+    stays_within_reach(a, normal, down, right, rock, reach)
+    arc_to_segment_is_least(down, a, b)
+    start = Blend { of_a: 1, of_b: 0 }
+    prove start.of(a, b) == a and start.is_on(a, b)
+    prove not down.arc_to(a).is_below(down.arc_to_segment(a, b))
+    arcs_are_ordered(down.arc_to(a), reach, down.arc_to_segment(a, b))
+  }
+}
