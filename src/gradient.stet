@@ -48,8 +48,6 @@ pub fn sum(a: Gradient, b: Gradient) -> Angle {
     angle.right()
   }
 
-  prove a.value() == ideal.gradient(rise_a.value(), a.run)
-  prove b.value() == ideal.gradient(rise_b.value(), b.run)
   proof ideal.gradients_add(rise_a.value(), a.run, rise_b.value(), b.run, total.value())
   total
 }

@@ -28,12 +28,12 @@ proof fn gradients_add_below(rise_a: Int, run_a: Int, rise_b: Int, run_b: Int, l
   claim sum_is_below(a.arc(), b.arc(), limit.arc())
     == (run > 0 and gradient(rise, run).is_below(limit))
 
-  (runs, rises, scale) = (run_a * run_b, rise_a * rise_b, limit.hypotenuse_squared)
+  // The hypotenuses multiply, as the lengths of complex numbers do.
   prove a.hypotenuse_squared * b.hypotenuse_squared == rise * rise + run * run
+  (runs, rises, scale) = (run_a * run_b, rise_a * rise_b, limit.hypotenuse_squared)
   target = limit.arc().adjacent_squared * (rise * rise + run * run)
   sum_by_roots(a.arc(), b.arc(), limit.arc(), runs * runs * scale, rises * rises * scale, target)
   roots_of_multiples(runs, rises, scale, target)
-  prove gradient(rise, run).is_below(limit) == (run * run * scale > target)
 }
 
 // √(x²s) - √(y²s) is (x - y)√s.
@@ -42,12 +42,8 @@ proof fn roots_of_multiples(x: Int, y: Int, scale: Int, z: Int) {
 
   claim roots_exceed(x * x * scale, y * y * scale, z) == (x > y and (x - y) * (x - y) * scale > z)
 
-  gap = x * x * scale - y * y * scale - z
+  // These are the two factors of what's left after squaring twice.
   (low, high) = ((x - y) * (x - y) * scale - z, (x + y) * (x + y) * scale - z)
-  prove gap * gap - 4 * (y * y * scale * z) == low * high
-  prove high >= gap
-  prove if x > y { gap >= low } else { gap <= 0 }
-  prove y * y * scale * z >= 0
   excess_by_factors(x * x * scale, y * y * scale, z, low, high)
 }
 
@@ -76,17 +72,17 @@ pub proof fn leans_add(
   if total.is_right() { return }
   has_length(via, axis)
   has_length(direction, via)
-  arc_is_valid(via, axis)
   arc_is_valid(direction, axis)
   within_as_arc(via, axis, a)
 
+  // The direction is nearer to the axis than any angle that's above the total. A right angle is
+  // one.
   right = gradient(1, 0)
   prove total.is_below(right)
-  prove sum_is_below(a.arc(), b.arc(), right.arc())
-  sum_commutes(a.arc(), b.arc(), right.arc())
   stays_within_reach(direction, via, axis, b, a.arc(), right.arc())
   prove direction.dot(axis) > 0
 
+  // So its own tilt can't be one.
   lagrange_identity(direction, axis)
   tilt = Angle {
     opposite_squared: direction.cross(axis).length_squared(),
@@ -95,8 +91,6 @@ pub proof fn leans_add(
 
   prove tilt.arc() == direction.arc_to(axis)
   if total.is_below(tilt) {
-    prove sum_is_below(a.arc(), b.arc(), tilt.arc())
-    sum_commutes(a.arc(), b.arc(), tilt.arc())
     stays_within_reach(direction, via, axis, b, a.arc(), tilt.arc())
   }
 }
@@ -119,14 +113,11 @@ pub proof fn reach_is_short_of_right(
   claim not (rock.is_acute() and sum_is_below(right.arc(), rock, reach))
 
   if rock.is_acute() and sum_is_below(right.arc(), rock, reach) {
-    has_length(a, normal)
     lagrange_identity(a, normal)
-    prove a.is_within(right, normal)
     stays_within_reach(a, normal, down, right, rock, reach)
     arc_to_segment_is_least(down, a, b)
     start = Blend { of_a: 1, of_b: 0 }
     prove start.of(a, b) == a and start.is_on(a, b)
-    prove not down.arc_to(a).is_below(down.arc_to_segment(a, b))
     arcs_are_ordered(down.arc_to(a), reach, down.arc_to_segment(a, b))
   }
 }
