@@ -5,7 +5,7 @@ points and center of mass, it lists the faces that it can rest on, the slope tha
 the face that it would fall onto, and the poses that survive each belt slope.
 
 It assumes that the product is rigid, doesn't slide, and may face any way on the belt. It allows
-nothing for jolts, starts or stops, so add your safety margin to the slopes that you give it.
+nothing for jolts, starts or stops, unless you give it a safety margin with `--margin`.
 
 ## Running it
 
@@ -53,6 +53,27 @@ for a wrong option or an unreadable file, and 3 if the report couldn't be writte
 
 A ball with 100,000 corners takes about 4 seconds and 230 MB, and is the slowest shape of that size
 that has been tried. With `--rock`, it takes up to about twice as long, and 340 MB.
+
+## A safety margin
+
+`--margin ANGLE`, or `-m`, judges each slope at that slope plus ANGLE. It's written like a slope,
+from 0° to 45° or from 0% to 100%, and can be given once.
+
+    tmp/rests examples/leaning-block.txt --slope 10 --slope -20 --margin 3
+
+After the same three tables of faces, that prints:
+
+    Belt slopes, with a margin of 3°:
+    Slope  Poses that survive
+    10°    F1 F3 F6 F7
+    -20°   F1 F3 F6
+
+    Approved for this conveyor: F1 F3 F6
+
+The rows show the slopes as you gave them, and pass just what 13° and -23° would, since a margin
+makes a decline steeper too. It's the angles that add, however they're written: 20% with a margin of
+5% is 11.31° plus 2.86°, a little steeper than 25%. A sum that's exactly the tipping slope fails,
+and nothing survives a sum of 90° or more. With `--rock`, sides are judged in the same way.
 
 ## Rocking
 
@@ -135,6 +156,18 @@ product gets a report at all is only tested.
 **Proved, of a slope as you type it:** a grade, and 0°, 30°, 45° and 60°, are judged as exactly that
 angle, uphill or down. Other degrees are checked, as below.
 
+**Proved, of a margin.** With one, what's proved of poses and sides holds at each judged sum.
+- It's accepted exactly when it's a slope from 0° to 45°, or from 0% to 100%.
+- A slope and a margin in degrees are judged just as a slope of their sum is, uphill or down. 0% and
+  100% count as 0° and 45°.
+- Two grades are judged as exactly the sum of their angles, and so is a grade with 0° or 45°. Any
+  other degrees are rounded up before they're added to a grade, which is checked, as below.
+- A sum of 90° or more is judged as 90°, which no pose or side survives.
+- A smaller sum that has any grade but 0% or 100% in it covers a jolt in any direction: if the belt
+  leans by up to the slope, and gravity swings by up to the margin more, it's still within the angle
+  that was judged.
+- The report starts with the same tables of faces and sides with any margin, or none.
+
 **Proved, of the report:**
 - Each face has one entry, among the stable, the balanced or the unstable ones as its pose says,
   with its own edges and corners. "Falls onto" names the neighbor across the tipping edge, and marks
@@ -170,6 +203,8 @@ exit code 101 and no report.
 - Reading `--rock`'s ANGLE. That a lean is compared with it exactly, even in degrees, and that a
   group's two angles are shown rounded from their exact values. A side of one face shows its pose's
   slope.
+- That a margin of 0 changes no verdict, and that adding degrees to degrees never gives a gentler
+  slope once they're rounded. The heading that shows the margin.
 - Laying the report's entries and rows out in tables, under their headings, with little padding.
 - That awkward shapes take less than three times as long as a ball with as many corners, and
   that `--rock` takes less than three times as long as a run without it.
