@@ -46,9 +46,5 @@ With `--rock ANGLE`:
 - The table of sides is printed even with no slopes.
 
 With `--margin ANGLE`:
-- It makes a decline steeper too, so -25° with a margin of 3° is judged at 28°.
-- A slope and a margin in degrees add up before anything is rounded, and are judged just as a slope
-  of their sum is. The grades 0% and 100% count as 0° and 45° in that.
-- A sum that's exactly the tipping slope fails, and so does any sum of 90° or more.
 - The heading of the slopes shows the margin as a slope is shown, even if it's 0. With no slopes, it
   isn't shown.
