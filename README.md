@@ -121,9 +121,10 @@ approval that a pose has without the option.
 ## How far to trust it
 
 The proofs cover every product and use no rounding. They're about the runs that finish: that a good
-product gets a report at all is only tested.
+product gets a report at all is only tested. "Can't topple" means that the product's weight holds it
+in place. The proofs leave out sliding, and any momentum from rocking or a jolt.
 
-**Proved, of a hull that passes the checks below:**
+**Proved, of the hull,** with the help of the checks below:
 - No given point sticks out past a face. A face's corners are given points, under their own numbers,
   and lie in its plane.
 - A face's edges close up, and each edge's neighbor has that same edge, running the other way.
@@ -154,18 +155,19 @@ product gets a report at all is only tested.
 - If a pose is approved, so is its side.
 
 **Proved, of a slope as you type it:** a grade, and 0°, 30°, 45° and 60°, are judged as exactly that
-angle, uphill or down. Other degrees are checked, as below.
+angle, uphill or down. Other degrees are rounded up, which is checked on every run.
 
-**Proved, of a margin.** With one, what's proved of poses and sides holds at each judged sum.
+**Proved, of a margin:**
 - It's accepted exactly when it's a slope from 0° to 45°, or from 0% to 100%.
-- A slope and a margin in degrees are judged just as a slope of their sum is, uphill or down. 0% and
-  100% count as 0° and 45°.
-- Two grades are judged as exactly the sum of their angles, and so is a grade with 0° or 45°. Any
-  other degrees are rounded up before they're added to a grade, which is checked, as below.
+- The report's last line approves just the poses or sides that survive every slope plus the margin,
+  so they can't topple at those sums. That each slope's row uses the margin too is only tested.
+- Degrees plus degrees are judged just as their sum is: 12° or -12° with a margin of 3° is judged as
+  15°. Here and below, 0% and 100% count as the degrees 0° and 45°.
+- Two grades are judged as exactly the sum of their angles, and so is a grade with 0° or 45°. Other
+  degrees are rounded up before they're added to a grade, which is checked on every run.
 - A sum of 90° or more is judged as 90°, which no pose or side survives.
-- A smaller sum that has any grade but 0% or 100% in it covers a jolt in any direction: if the belt
-  leans by up to the slope, and gravity swings by up to the margin more, it's still within the angle
-  that was judged.
+- The sum covers a jolt in any direction that swings gravity by up to the margin. That's proved when
+  the slope or the margin is a grade. For degrees plus degrees, only their sum is proved, as above.
 - The report starts with the same tables of faces and sides with any margin, or none.
 
 **Proved, of the report:**
@@ -203,8 +205,8 @@ exit code 101 and no report.
 - Reading `--rock`'s ANGLE. That a lean is compared with it exactly, even in degrees, and that a
   group's two angles are shown rounded from their exact values. A side of one face shows its pose's
   slope.
-- That a margin of 0 changes no verdict, and that adding degrees to degrees never gives a gentler
-  slope once they're rounded. The heading that shows the margin.
+- That a margin of 0 changes no verdict, and that rounding never makes a sum of degrees gentler than
+  the slope alone. The heading that shows the margin.
 - Laying the report's entries and rows out in tables, under their headings, with little padding.
 - That awkward shapes take less than three times as long as a ball with as many corners, and
   that `--rock` takes less than three times as long as a run without it.
