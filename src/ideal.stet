@@ -169,6 +169,16 @@ pub spec fn sum_is_below(a: Arc, b: Arc, total: Arc) -> Bool {
   )
 }
 
+// Twice an acute arc, by cos 2a = 2 cos² a - 1.
+pub spec fn Arc.doubled(self) -> Arc {
+  opaque
+
+  Arc {
+    adjacent_squared: signed_square(2 * @adjacent_squared - @hypotenuse_squared),
+    hypotenuse_squared: @hypotenuse_squared * @hypotenuse_squared,
+  }
+}
+
 // Whether this is a + b, or is a right angle if they come to more than that. Either way, it's below
 // just the angles that their sum is below.
 pub spec fn Angle.is_sum_of(self, a: Angle, b: Angle) -> Bool {

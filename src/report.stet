@@ -25,6 +25,20 @@ pub fn write(item: Product, slopes: [Slope], rock: Rock? = none, margin: Margin?
     )
   }
 
+  // Just before the last line, a warning names the approved sides that have little to spare.
+  claim if slopes.size > 0 and rock is some(limit) {
+    (found, steeper) = (SideSurvey(item, Survey(item), limit), add_to_each(margin, slopes))
+    if found.sides.any(side => side.deserves_warning(steeper)) {
+      result.ends_with(
+        "\nLittle to spare for rocking: "
+          + found.names_where(side => side.deserves_warning(steeper))
+          + "\n\nApproved for this conveyor: "
+          + found.names_where(side => side.is_approved(steeper))
+          + "\n"
+      )
+    }
+  }
+
   // A margin changes nothing in the tables of faces and sides, which are made without it.
   claim if rock is none { result.starts_with(face_tables(Survey(item).findings())) }
   claim if rock is some(limit) {

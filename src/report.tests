@@ -226,3 +226,30 @@ test "the sides match a model on a cone with many sides, however it leans" {
   (sides, reach) = (each(31, 96), each(0, 1, 4, 12))
   expect_the_model_sides(leaning_cone(sides, 250_000 * reach), each(5, 17), [1, -10], 3)
 }
+
+type SmallMargin = Int where 0 <= it <= 10
+
+// Few drawn slopes come near to a side's tipping slope, so these look for one that does.
+fn expect_the_model_warnings(item: Product, rock: RockGrade, margin: SmallMargin, pick: u8) {
+  grades = side_model.close_grades(item, rock, margin)
+  if grades.is_empty() { return }
+  close = grades[pick % grades.size]
+  expect_the_model_sides(item, rock, [close - 1], margin)
+  expect_the_model_sides(item, rock, [0, -close, 0], margin)
+}
+
+test "a pebble's warning starts at the grade that a model gives" (
+  seed: u64,
+  rock: RockGrade,
+  margin: SmallMargin,
+  pick: u8,
+) {
+  var rng = random.new(seed)
+  expect_the_model_warnings(Product(shapes.pebble(edit rng), Point(0, 0, 0)), rock, margin, pick)
+}
+
+test "so does a measured carton's" (seed: u64, rock: RockGrade, margin: SmallMargin, pick: u8) {
+  var rng = random.new(seed)
+  item = Product(shapes.measured_carton(edit rng, :coarse), Point(3, -2, 1))
+  expect_the_model_warnings(item, rock, margin, pick)
+}

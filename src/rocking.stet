@@ -123,6 +123,12 @@ pub fn Rocking.tips_above(self, slope: Angle) -> Bool {
   arc.compare_sum(arc.of(slope), @rocks_by, @reach) < 0
 }
 
+// The slope is at least what the group tips at less what it rocks by, which is its reach less twice
+// what it rocks by.
+pub spec fn Rocking.is_close_at(self, slope: ideal.Angle) -> Bool {
+  not ideal.sum_is_below(slope.arc(), @rocks_by.value().doubled(), @reach.value())
+}
+
 pub fn Rocking.floor_tipping_degrees(self) -> Hundredths {
   guess = @reach.rough_degrees() - @rocks_by.rough_degrees()
   bounds.first_to_fail(guess, it => arc.compare_sum(it, @rocks_by, @reach) <= 0) - 0.01

@@ -149,6 +149,12 @@ pub fn Side.is_approved(self, slopes: [Slope]) -> Bool {
   not slopes.is_empty() and slopes.all(slope => @survives(slope))
 }
 
+pub spec fn Side.deserves_warning(self, slopes: [Slope]) -> Bool {
+  @stance is :rocking(together)
+    and (every slope in slopes { @tips_above(slope.angle.value()) })
+    and any slope in slopes { together.is_close_at(slope.angle.value()) }
+}
+
 // Allowing rocking never loses an approval.
 pub proof fn approved_pose_has_an_approved_side(
   item: Product,

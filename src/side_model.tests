@@ -31,6 +31,8 @@ fn grade(percent: Int) -> Turn {
   turn(origin.to(Point(1, 0, 0)), origin.to(Point(100, percent, 0)))
 }
 
+fn Turn.plus(self, other: Turn) -> Turn { @minus(Turn { cos: other.cos, sin: other.sin.neg() }) }
+
 fn Turn.minus(self, other: Turn) -> Turn {
   Turn {
     cos: @cos.mul(other.cos).add(@sin.mul(other.sin)).shr(places),
@@ -125,15 +127,45 @@ fn landing(sides: [ModelSide], poses: [Pose], at: Int) -> Text {
   if poses[at] is :balanced(_) { "F{at + 1} (balanced)" } else { "F{at + 1} (unstable)" }
 }
 
-fn survivors(sides: [ModelSide], grades: [i8], margin: Turn) -> Text {
+fn ModelSide.survives(self, grades: [i8], margin: Turn) -> Bool {
+  if not margin.is_below(@tips_at) { return false }
+  spare = @tips_at.minus(margin)
+  grades.all(percent => grade(percent).is_below(spare))
+}
+
+// The slope and the margin come to at least what it tips at less what it rocks by.
+fn ModelSide.is_close_at(self, percent: Int, margin: Turn) -> Bool {
+  @faces.size > 1 and not grade(percent).plus(margin).plus(@rocks_by).is_below(@tips_at)
+}
+
+fn names_where(sides: [ModelSide], passes: fn(ModelSide) -> Bool) -> List<Text> {
   var names = List<Text>()
   for at, side in sides {
-    if not margin.is_below(side.tips_at) { continue }
-    spare = side.tips_at.minus(margin)
-    if grades.all(percent => grade(percent).is_below(spare)) { names.push("S{at + 1}") }
+    if passes(side) { names.push("S{at + 1}") }
   }
 
+  names
+}
+
+fn survivors(sides: [ModelSide], grades: [i8], margin: Turn) -> Text {
+  names = names_where(sides, side => side.survives(grades, margin))
   if names.is_empty() { "none" } else { names.join(" ") }
+}
+
+fn warning(sides: [ModelSide], grades: [i8], margin: Turn) -> Text {
+  names = names_where(sides, side => {
+    side.survives(grades, margin) and grades.any(percent => side.is_close_at(percent, margin))
+  })
+
+  if names.is_empty() { "" } else { "\nLittle to spare for rocking: {names.join(" ")}\n" }
+}
+
+// Returns the least whole grade that leaves each side little to spare, if an i8 can hold it.
+pub fn close_grades(item: Product, rock: Int, margin: Int) -> List<i8> {
+  poses = item.faces.map(face => pose.on(face, item.center))
+  (grades, extra) = (List.filled_by(128, percent => i8(percent)), grade(margin))
+  model_sides(item, poses, grade(rock))
+    .filter_map(side => i8.of(grades.partition_point(percent => not side.is_close_at(percent, extra))))
 }
 
 // Returns the report from "Sides:" on, with one space between its columns. The angles are grades.
@@ -164,5 +196,6 @@ pub fn ending(item: Product, rock: Int, grades: [i8], margin: Int?) -> Text {
     text.add("{percent}% {survivors(sides, [percent], extra)}\n")
   }
 
+  text.add(warning(sides, grades, extra))
   text + "\nApproved for this conveyor: {survivors(sides, grades, extra)}\n"
 }

@@ -2,7 +2,7 @@
 part of survey
 
 // `owners` gives the position of each face's side, if it's in one.
-pub type SideSurvey { survey: read Survey, sides: List<Side>, owners: List<Size?> }
+pub type SideSurvey { survey: read Survey, pub readonly sides: List<Side>, owners: List<Size?> }
   claim are_owners(@owners, @sides)
 
 spec fn are_owners(owners: [Size?], sides: [Side]) -> Bool {
