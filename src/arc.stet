@@ -86,6 +86,18 @@ pub fn largest(arcs: [Arc]) -> Arc {
   arcs[most]
 }
 
+// The arc may not be over 90°.
+pub fn Arc.doubled(self) -> Arc {
+  require @adjacent_squared.sign() >= 0
+
+  claim result.value() == @value().doubled()
+
+  Arc {
+    adjacent_squared: signed_square(@adjacent_squared.sub(@opposite_squared())),
+    hypotenuse_squared: @hypotenuse_squared.mul(@hypotenuse_squared),
+  }
+}
+
 // Returns -1, 0 or 1, as a + b is less than, equal to or more than `total`. Neither a nor b may be
 // over 90°.
 pub fn compare_sum(a: Arc, b: Arc, total: Arc) -> Int {

@@ -40,3 +40,8 @@ test "a sum compares as floats do, where they can tell" (a: [u8; 2], b: [u8; 2],
   if excess.abs() < 1e-6 { return }
   expect compare_sum(arcs[0], arcs[1], arcs[2]) == if excess < 0.0 { -1 } else { 1 }
 }
+
+test "twice an arc ties with the sum of it and itself" (x: u32, y: u32, z: u32) {
+  half = between(toward(1, 0, 0), toward(x, y, Int(z) + 1))
+  expect compare_sum(half, half, half.doubled()) == 0
+}

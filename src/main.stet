@@ -19,6 +19,11 @@ import ./rock { Rock }
 // is two faces that tip at under 1°, though it only rocks from one to the other. With --rock 2,
 // faces that lean by up to 2° count as one side, and the slopes are judged on sides. A larger ANGLE
 // can lower a side's tipping slope.
+//
+// "Little to spare for rocking" names each approved side of several faces for which a slope, with
+// any margin, is at least what it tips at less what it rocks by. Passing between faces, and the
+// momentum of that, aren't judged, so such a side might still go over. It's a rule of thumb, and
+// its absence is no guarantee. To allow for more, use --margin.
 data Options {
   file: cli.FileOrDash,  // the product, or - for standard input
   slopes: List<Slope>,   // a belt slope in degrees (12.5) or as a grade (20%)

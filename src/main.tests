@@ -450,3 +450,10 @@ test "a tie warns, and a slope that's just under it doesn't" with scenarios {
   (slope, verdict) = each(("20%", tied), ("19.99%", under))
   expect_verdict(input, "--slope {slope}", verdict, "--rock 6")
 }
+
+test "the help explains the warning" with scenarios {
+  with_tool(() => {
+    help = run_command("--help").stdout
+    expect help.contains("Little to spare for rocking") and help.contains("rule of thumb")
+  })
+}

@@ -83,7 +83,7 @@ fn side_table(sides: SideSurvey) -> Text {
 
 // With no slopes, there's no verdict.
 fn add_verdict(edit text: Text, margin: Margin?, heading: Str, take verdict: Verdict) {
-  Verdict { survivors, approved } = take verdict
+  Verdict { survivors, warned, approved } = take verdict
   if survivors.is_empty() { return }
   title = if margin is some(extra) {
     "Belt slopes, with a margin of {extra}"
@@ -92,6 +92,7 @@ fn add_verdict(edit text: Text, margin: Margin?, heading: Str, take verdict: Ver
   }
 
   text.add("\n{section(title, ["Slope", heading], survivors)}")
+  if warned is some(names) { text.add("\nLittle to spare for rocking: {names}\n") }
   text.add("\nApproved for this conveyor: {approved}\n")
 }
 

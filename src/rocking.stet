@@ -129,6 +129,12 @@ pub spec fn Rocking.is_close_at(self, slope: ideal.Angle) -> Bool {
   not ideal.sum_is_below(slope.arc(), @rocks_by.value().doubled(), @reach.value())
 }
 
+pub fn Rocking.has_little_to_spare(self, slope: Angle) -> Bool {
+  claim result == @is_close_at(slope.value())
+
+  arc.compare_sum(arc.of(slope), @rocks_by.doubled(), @reach) >= 0
+}
+
 pub fn Rocking.floor_tipping_degrees(self) -> Hundredths {
   guess = @reach.rough_degrees() - @rocks_by.rough_degrees()
   bounds.first_to_fail(guess, it => arc.compare_sum(it, @rocks_by, @reach) <= 0) - 0.01

@@ -75,3 +75,11 @@ test "both edges tie at a dent in the rim, though their lines pass nearer" {
   rocking = measured(corners, [[1, 2, 5], [1, 2, 3], [1, 4, 5]])
   expect rocking.describe() == "rocks by 0.27, tips at 5.57 over 1-3 4-1"
 }
+
+// The reach is 61.26°, whose tangent is 31/17. That's exactly 45° and twice the lean of 8.13°.
+test "a tie leaves little to spare, and one unit in 10^18 decides it" {
+  (unit, step) = (10.pow(16) / 2, each(-1, 0, 1))
+  rocking = ramp(50 * unit + step, 155 * unit + step, -85 * unit, unit)
+  expect rocking.has_little_to_spare(angle.of_degrees(45)) == (step <= 0)
+  expect not rocking.has_little_to_spare(angle.of_degrees(44.999999999))
+}

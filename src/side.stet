@@ -155,6 +155,16 @@ pub spec fn Side.deserves_warning(self, slopes: [Slope]) -> Bool {
     and any slope in slopes { together.is_close_at(slope.angle.value()) }
 }
 
+// This is a rule of thumb. Between its faces a side can stand on a corner, and lean further than it
+// rocks by.
+pub fn Side.has_little_to_spare(self, slopes: [Slope]) -> Bool {
+  claim result == @deserves_warning(slopes)
+
+  @stance is :rocking(together)
+    and slopes.any(slope => together.has_little_to_spare(slope.angle))
+    and @is_approved(slopes)
+}
+
 // Allowing rocking never loses an approval.
 pub proof fn approved_pose_has_an_approved_side(
   item: Product,

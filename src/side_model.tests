@@ -164,8 +164,9 @@ fn warning(sides: [ModelSide], grades: [i8], margin: Turn) -> Text {
 pub fn close_grades(item: Product, rock: Int, margin: Int) -> List<i8> {
   poses = item.faces.map(face => pose.on(face, item.center))
   (grades, extra) = (List.filled_by(128, percent => i8(percent)), grade(margin))
-  model_sides(item, poses, grade(rock))
-    .filter_map(side => i8.of(grades.partition_point(percent => not side.is_close_at(percent, extra))))
+  model_sides(item, poses, grade(rock)).filter_map(
+    side => i8.of(grades.partition_point(percent => not side.is_close_at(percent, extra)))
+  )
 }
 
 // Returns the report from "Sides:" on, with one space between its columns. The angles are grades.

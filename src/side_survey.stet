@@ -44,9 +44,15 @@ pub fn SideSurvey.verdict(self, slopes: [Slope]) -> Verdict {
   claim result.survivors.size == slopes.size
   claim every i, slope in slopes { @names_survivors(result.survivors[i], slope) }
   claim result.approved == @names_where(found => found.is_approved(slopes))
+  claim (result.warned is not none) == @sides.any(found => found.deserves_warning(slopes))
+  claim if result.warned is some(names) {
+    names == @names_where(found => found.deserves_warning(slopes))
+  }
 
+  warned = positions_where(@sides, found => found.has_little_to_spare(slopes))
   Verdict {
     survivors: slopes.map(slope => @slope_row(slope)),
+    warned: if warned.is_empty() { none } else { warned.map(side_name).join(" ") },
     approved: @sides_where(found => found.is_approved(slopes)),
   }
 }

@@ -42,16 +42,19 @@ pub fn Survey.findings(self) -> Findings {
 
 pub data Verdict {
   survivors: List<Row>,  // Each slope, and what survives it.
+  warned: Text?,         // The sides that have little to spare, if there are any.
   approved: Text,
 }
 
 pub fn Survey.verdict(self, slopes: [Slope]) -> Verdict {
   claim result.survivors.size == slopes.size
   claim every i, slope in slopes { @names_survivors(result.survivors[i], slope) }
+  claim result.warned is none
   claim result.approved == @names_where(standing => conveyor.approves(standing, slopes))
 
   Verdict {
     survivors: slopes.map(slope => @slope_row(slope)),
+    warned: none,
     approved: @faces_where(standing => conveyor.approves(standing, slopes)),
   }
 }
