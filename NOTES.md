@@ -12,13 +12,16 @@ None.
 4. The face that a pose falls onto is the one on the other side of its tipping edge.
 5. A pose is approved only if it passes every listed slope.
 6. An approved pose doesn't topple on any listed slope, whichever way it's turned on the belt.
-7. On any listed slope, however it's turned and whichever of its faces it lies on, an approved side
-   has the plumb line from the center strictly inside its rim. Rounding never approves a side.
+7. While the product lies on one of an approved side's faces, the plumb line from the center is
+   strictly inside the side's rim, on any listed slope and however it's turned. Rounding never
+   approves a side.
 8. Every stable pose is in exactly one side, and no face is in two.
 9. Allowing rocking never loses an approval: if a pose is approved without it, its side is approved
    with it.
 10. With a margin, rules 5 to 7 and 9 hold at each listed slope plus the margin.
 11. A margin changes nothing in the tables of faces and sides.
+12. The warning names just the approved sides that have little to spare, and changes no verdict.
+    Rounding never hides it.
 
 ## Other rules
 - The worst heading counts: a pose or a side passes a slope only if it stands however it's turned.
@@ -44,6 +47,7 @@ With `--rock ANGLE`:
   face's corners run.
 - A side that falls onto a face that's in no side names that face, marked as balanced or unstable.
 - The table of sides is printed even with no slopes.
+- The warning names its sides in order.
 
 With `--margin ANGLE`:
 - The heading of the slopes shows the margin as a slope is shown, even if it's 0. With no slopes, it

@@ -44,7 +44,8 @@ corner 2, and lands on F4. Edges that tie get a row each. Tipping slopes are sho
 
 **The product** is a file, or `-` for standard input. It has a line `corner X Y Z` for each point and
 one line `center X Y Z`, and `#` starts a comment. Coordinates are whole numbers that fit in 64 bits,
-in any one unit.
+in any one unit. If a file is cut short but is still a valid product, that can't be noticed, and it
+gets its report.
 
 **A slope** is in degrees, under 90, or is a grade such as `20%`. It may have up to 9 decimal places.
 
@@ -118,11 +119,29 @@ starts another.
 further and reach no further. So give an ANGLE that just covers the unevenness. No ANGLE loses an
 approval that a pose has without the option.
 
+**An approved side can still topple.** The verdict says that the plumb line from the center is
+inside the side's rim while the product lies on one of the side's faces. Passing between faces, and
+the momentum of that, aren't judged. On its way, a product can stand on a corner, lean further than
+it "rocks by" and go over.
+
+So the report warns of an approved side with **little to spare**: some slope, with any margin, is at
+least what the side tips at less what it rocks by. With `--rock 2 --slope 25.3`, the carton's report
+ends:
+
+    Little to spare for rocking: S4
+
+    Approved for this conveyor: S1 S2 S3 S4 S5 S6
+
+That goes by the exact angles and not the shown ones, and a tie warns. A side of one face is never
+named, and if no side is, the line is left out. It changes no verdict and no exit code. The warning
+is a rule of thumb, so its absence is no guarantee. To allow for more, use `--margin`.
+
 ## How far to trust it
 
 The proofs cover every product and use no rounding. They're about the runs that finish: that a good
 product gets a report at all is only tested. "Can't topple" means that the product's weight holds it
-in place. The proofs leave out sliding, and any momentum from rocking or a jolt.
+in place. The proofs leave out sliding, passing between a side's faces, and any momentum from
+rocking or a jolt.
 
 **Proved, of the hull,** with the help of the checks below:
 - No given point sticks out past a face. A face's corners are given points, under their own numbers,
@@ -150,8 +169,8 @@ in place. The proofs leave out sliding, and any momentum from rocking or a jolt.
   Its tipping edges are all the rim's edges that tie.
 - It survives a slope exactly when that's less than it tips at, and is approved exactly when there
   are slopes and it survives them all.
-- An approved side can't topple: on any listed slope or a gentler one, however it's turned and
-  whichever of its faces it lies on, the plumb line from the center is strictly inside its rim.
+- While the product lies on one of an approved side's faces, the plumb line from the center is
+  strictly inside the side's rim: on any listed slope or a gentler one, however it's turned.
 - If a pose is approved, so is its side.
 
 **Proved, of a slope as you type it:** a grade, and 0°, 30°, 45° and 60°, are judged as exactly that
@@ -160,7 +179,8 @@ angle, uphill or down. Other degrees are rounded up, which is checked on every r
 **Proved, of a margin:**
 - It's accepted exactly when it's a slope from 0° to 45°, or from 0% to 100%.
 - The report's last line approves just the poses or sides that survive every slope plus the margin,
-  so they can't topple at those sums. That each slope's row uses the margin too is only tested.
+  so what's proved above of an approval holds at those sums. That each slope's row uses the margin
+  too is only tested.
 - Degrees plus degrees are judged just as their sum is: 12° or -12° with a margin of 3° is judged as
   15°. Here and below, 0% and 100% count as the degrees 0° and 45°.
 - Two grades are judged as exactly the sum of their angles, and so is a grade with 0° or 45°. Other

@@ -69,7 +69,7 @@ fn sum(a: Typed, b: Typed) -> Angle {
 
 // Let the belt lean from a face's normal by up to the slope, and let a jolt turn gravity by up to
 // the margin more, each in any direction. Gravity is then within the angle that's judged, and
-// neither an approved pose nor an approved side topples within that. (Two angles in degrees are
+// what's proved of an approved pose or side holds within that. (Two angles in degrees are
 // simply judged as their sum is.)
 pub proof fn allows_for_a_jolt(
   margin: Margin,

@@ -78,7 +78,7 @@ fn expect_what_must_hold(item: Product, tenths: Tenths) {
   }
 }
 
-test "on a pebble, no pose or approval is lost, and no approved side topples" (
+test "on a pebble, no pose or approval is lost, and an approved side holds the plumb line" (
   seed: u64,
   tenths: Tenths,
 ) {
