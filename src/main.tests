@@ -457,3 +457,75 @@ test "the help explains the warning" with scenarios {
     expect help.contains("Little to spare for rocking") and help.contains("rule of thumb")
   })
 }
+
+// The floor's two faces are both stable, and hold the center equally high.
+const keeled_outline = [(-100, 2), (0, 0), (200, 4), (200, 400), (-100, 400)]
+
+fn expect_keeled_sides(corners: [Point], sides: Str) {
+  expect_sides(product_file(corners, Point(0, 0, 200)), "--rock 3 --slope 25", sides)
+}
+
+test "of two equally high poses, the one with the least x under the center starts" with scenarios {
+  sides = """
+    Sides:
+    Side  Tips at  Rocks by  Over edge  Falls onto  Faces
+    S1    18.43°   0.00°     5-1        S2          F1
+    S2    63.20°   0.00°     6-1        S3          F2
+    S3    23.35°   2.30°     1-6        S2          F3 F4
+    S4    44.42°   0.00°     3-8        S3          F5
+    S5    26.56°   0.00°     10-5       S2          F6
+    S6    18.43°   0.00°     6-10       S2          F7
+
+    Belt slopes:
+    Slope  Sides that survive
+    25°    S2 S4 S5
+
+    Approved for this conveyor: S2 S4 S5
+
+    """
+  expect_keeled_sides(prism(keeled_outline, 300), sides)
+}
+
+test "it still starts if the corners are in another order" with scenarios {
+  sides = """
+    Sides:
+    Side  Tips at  Rocks by  Over edge  Falls onto  Faces
+    S1    26.56°   0.00°     6-1        S3          F1
+    S2    18.43°   0.00°     1-5        S3          F2
+    S3    63.20°   0.00°     10-5       S5          F3
+    S4    44.42°   0.00°     3-8        S5          F4
+    S5    23.35°   2.30°     5-10       S3          F5 F6
+    S6    18.43°   0.00°     10-6       S3          F7
+
+    Belt slopes:
+    Slope  Sides that survive
+    25°    S1 S3 S4
+
+    Approved for this conveyor: S1 S3 S4
+
+    """
+  expect_keeled_sides(prism(keeled_outline.reversed(), 300), sides)
+}
+
+test "measuring along other axes can settle the tie the other way" with scenarios {
+  sides = """
+    Sides:
+    Side  Tips at  Rocks by  Over edge  Falls onto  Faces
+    S1    18.43°   0.00°     5-1        S2          F1
+    S2    63.20°   0.00°     6-1        S3          F2
+    S3    25.65°   2.30°     1-6        S2          F3 F4
+    S4    44.42°   0.00°     3-8        S3          F5
+    S5    26.56°   0.00°     10-5       S2          F6
+    S6    18.43°   0.00°     6-10       S2          F7
+
+    Belt slopes:
+    Slope  Sides that survive
+    25°    S2 S3 S4 S5
+
+    Little to spare for rocking: S3
+
+    Approved for this conveyor: S2 S3 S4 S5
+
+    """
+  expect_keeled_sides(prism(keeled_outline, 300).map(p => Point(p.y, -p.x, p.z)), sides)
+}
