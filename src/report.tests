@@ -227,6 +227,18 @@ test "the sides match a model on a cone with many sides, however it leans" {
   expect_the_model_sides(leaning_cone(sides, 250_000 * reach), each(5, 17), [1, -10], 3)
 }
 
+test "the sides match a model where poses are equally high, along any axes" (
+  seed: u64,
+  is_pebble: Bool,
+  rock: RockGrade,
+  grades: [i8; 2],
+) {
+  var rng = random.new(seed)
+  points = if is_pebble { shapes.pebble(edit rng) } else { shapes.keeled_block(edit rng) }
+  item = Product(shapes.along_other_axes(edit rng, points), Point(0, 0, 0))
+  expect_the_model_sides(item, rock, grades, 0)
+}
+
 type SmallMargin = Int where 0 <= it <= 10
 
 // Few drawn slopes come near to a side's tipping slope, so these look for one that does.

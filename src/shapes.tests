@@ -74,3 +74,36 @@ pub fn pebble(edit rng: random.Rng) -> List<Point> {
 
   points
 }
+
+// Returns a prism around the origin, whose floor is two stable faces that hold the center equally
+// high. They seldom have the same width, so it matters which of them starts a group.
+pub fn keeled_block(edit rng: random.Rng) -> List<Point> {
+  (left, right, run) = (1 + rng.below(9), 1 + rng.below(9), 30 + rng.below(100))
+  outline = [
+    (-left * run, left - 200),
+    (0, -200),
+    (right * run, right - 200),
+    (right * run, 200),
+    (-left * run, 200),
+  ]
+  prism(outline, 1000)
+}
+
+// Measures the points along other axes, which may be slanted and are in any order and direction.
+// The origin stays where it is.
+pub fn along_other_axes(edit rng: random.Rng, points: [Point]) -> List<Point> {
+  var axes: List<Point> = if rng.below(2) == 0 {
+    [Point(1, 0, 0), Point(0, 1, 0), Point(0, 0, 1)]
+  } else {
+    [Point(3, 4, 0), Point(-4, 3, 0), Point(0, 0, 5)]
+  }
+
+  rng.shuffle(edit axes)
+  for edit axis in axes {
+    if rng.below(2) == 0 { axis = Point(-axis.x, -axis.y, -axis.z) }
+  }
+
+  points.map(point => Point(dot(point, axes[0]), dot(point, axes[1]), dot(point, axes[2])))
+}
+
+fn dot(a: Point, b: Point) -> Int { a.x * b.x + a.y * b.y + a.z * b.z }

@@ -90,3 +90,38 @@ test "the same holds on a measured carton" (seed: u64, unit: Unit, tenths: Tenth
   var rng = random.new(seed)
   expect_what_must_hold(Product(shapes.measured_carton(edit rng, unit), Point(3, -2, 1)), tenths)
 }
+
+// Describes each side by where its corners are, so that no corner's or face's number shows.
+fn unnumbered_sides(corners: [Point], tenths: Tenths) -> List<Text> {
+  item = Product(corners, Point(0, 0, 0))
+  slopes = [0, 2, 8, 20, 45, 100, 250].map(grade_of)
+  descriptions = sides_at(item, "{tenths / 10}.{tenths % 10}").map(side => {
+    faces = side.faces.map(at => item.faces[at].edges.map(edge => "{edge.start.point}").sorted())
+    edges = side.tipping_edges().map(edge => "{edge.start.point}-{edge.end.point}")
+    angles = (side.floor_tipping_degrees(), side.ceil_rocking_degrees())
+    verdicts = slopes.map(slope => (side.is_approved([slope]), side.has_little_to_spare([slope])))
+    "{angles} {verdicts} {faces.sorted()} {edges.sorted()}"
+  })
+
+  descriptions.sorted()
+}
+
+type Shape = keeled_block | pebble | carton
+
+test "reordering the corners changes no side's faces, angles, verdict or warning" (
+  seed: u64,
+  shape: Shape,
+  tenths: Tenths,
+) {
+  var rng = random.new(seed)
+  points = match shape {
+    :keeled_block => shapes.keeled_block(edit rng)
+    :pebble => shapes.pebble(edit rng)
+    :carton => shapes.measured_carton(edit rng, :coarse)
+  }
+
+  var corners = shapes.along_other_axes(edit rng, points)
+  before = unnumbered_sides(corners, tenths)
+  rng.shuffle(edit corners)
+  expect unnumbered_sides(corners, tenths) == before
+}

@@ -89,15 +89,33 @@ fn height(face: Face, center: Point) -> Integer {
   quotient(face.plane.height(center).abs().shl(places), root(face.plane.normal.length_squared()))
 }
 
+// Returns the center's height above the face, and then the x, y and z of the point below it.
+fn rank(face: Face, center: Point) -> List<Integer> {
+  (down, drop) = (face.plane.normal, height(face, center))
+  length = root(down.length_squared())
+  below = [(center.x, down.x), (center.y, down.y), (center.z, down.z)].map(((from, way)) => {
+    Integer.from_int(from).shl(places).add(quotient(way.mul(drop), length))
+  })
+
+  [drop] + below
+}
+
+fn is_before(first: [Integer], second: [Integer]) -> Bool {
+  for i, number in first {
+    gap = second[i].sub(number)
+    if gap.abs().compare(tolerance) > 0 { return gap.sign() > 0 }
+  }
+
+  false
+}
+
 fn model_sides(item: Product, poses: [Pose], limit: Turn) -> List<ModelSide> {
-  heights = item.faces.map(face => height(face, item.center))
+  ranks = item.faces.map(face => rank(face, item.center))
   var untaken = List.filled_by(poses.size, at => Int(at)), sides = List<ModelSide>()
   while untaken.first_where(at => poses[at] is :stable(_)) is some(first) {
     var start = first
     for at in untaken {
-      if poses[at] is :stable(_) and heights[start].sub(heights[at]).compare(tolerance) > 0 {
-        start = at
-      }
+      if poses[at] is :stable(_) and is_before(ranks[at], ranks[start]) { start = at }
     }
 
     down = item.faces[start].plane.normal
