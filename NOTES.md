@@ -22,6 +22,8 @@ None.
 11. A margin changes nothing in the tables of faces and sides.
 12. The warning names just the approved sides that have little to spare, and changes no verdict.
     Rounding never hides it.
+13. Reordering the corners' lines changes only how things are numbered and listed, and never which
+    faces make up a side, its angles, its verdict or its warning.
 
 ## Other rules
 - The worst heading counts: a pose or a side passes a slope only if it stands however it's turned.
@@ -38,7 +40,6 @@ None.
 - A product is refused if it's flat, or if its center is outside the hull or on its surface.
 
 With `--rock ANGLE`:
-- Stable poses whose centers are equally high start groups in order of their face numbers.
 - A group takes faces whether they're stable or not, but never one that an earlier group took, even
   if that group didn't become a side.
 - A group's rim is its faces' edges that border a face outside it, so it goes around any hole too.

@@ -119,6 +119,12 @@ starts another.
 further and reach no further. So give an ANGLE that just covers the unevenness. No ANGLE loses an
 approval that a pose has without the option.
 
+**If two poses' centers are exactly equally high,** take the point of each one's face that's
+straight below the center when it rests on that face. The pose whose point has the least x starts
+first, then the least y, then the least z, in the product's own coordinates and compared exactly. So
+the order of the corners' lines changes only how things are numbered and listed. But measuring the
+product along other axes can still settle such a tie the other way, and change a verdict.
+
 **An approved side can still topple.** The verdict says that the plumb line from the center is
 inside the side's rim while the product lies on one of the side's faces. Passing between faces, and
 the momentum of that, aren't judged. On its way, a product can stand on a corner, lean further than
@@ -221,7 +227,8 @@ exit code 101 and no report.
   report can show.
 - Which face starts a group and which faces it takes, that a group which tips later than its stable
   faces does become a side, and the order of the sides and their faces. These are compared with a
-  slow model, on pebbles, cartons and cones.
+  slow model, on pebbles, cartons, cones, and blocks with two poses that are equally high.
+- That reordering the corners changes no side's faces, angles, verdict or warning.
 - Reading `--rock`'s ANGLE. That a lean is compared with it exactly, even in degrees, and that a
   group's two angles are shown rounded from their exact values. A side of one face shows its pose's
   slope.

@@ -34,7 +34,7 @@ pub fn between(a: Vector, b: Vector) -> Arc {
   }
 }
 
-fn signed_square(n: Integer) -> Integer {
+pub fn signed_square(n: Integer) -> Integer {
   claim result.value() == ideal.signed_square(n.value())
 
   n.mul(n.abs())

@@ -6,7 +6,7 @@ import ./ideal
 import ./pose { Pose }
 import ./product { Product }
 import ./rock { Rock }
-import ./space { Point }
+import ./space { Point, Vector }
 
 // Faces are given by their positions in the hull. They're in order, and include the starting one.
 pub data Group { start: Size, faces: List<Size> }
@@ -84,19 +84,37 @@ spec fn are_newly_taken(members: [Size], before: [Bool], after: [Bool]) -> Bool 
     and every at in 0..after.size { members.count_of(at) == Int(after[at]) - Int(before[at]) }
 }
 
-// The square of the center's height above the face at one position, as a fraction.
-type Height { at: Size, top: Integer, bottom: Integer }
+// The square of the center's height above the face at one position, as a fraction. `down` is the
+// face's normal, and the square of its length is `bottom`.
+type Height { at: Size, top: Integer, bottom: Integer, down: read Vector }
 
 fn Height.new(at: Size, face: Face, center: Point) -> Height {
   scaled = face.plane.height(center)
-  Height { at, top: scaled.mul(scaled), bottom: face.plane.normal.length_squared() }
+  down = face.plane.normal
+  Height { at, top: scaled.mul(scaled), bottom: down.length_squared(), down }
 }
 
-fn Height.is_below(self, other: Height) -> Bool {
-  @top.mul(other.bottom).compare(other.top.mul(@bottom)) < 0
+// The lower goes first. A tie goes by the point of each face that's straight below the center: the
+// least x, then y, then z. Those points are equally far from the center, so they're in the same
+// order as the normals would be at a length of 1. No two faces have the same one.
+fn Height.goes_before(self, other: Height) -> Bool {
+  by_height = @top.mul(other.bottom).compare(other.top.mul(@bottom))
+  if by_height != 0 { return by_height < 0 }
+
+  order = (
+    compare_parts(@down.x, @bottom, other.down.x, other.bottom),
+    compare_parts(@down.y, @bottom, other.down.y, other.bottom),
+    compare_parts(@down.z, @bottom, other.down.z, other.bottom),
+  )
+  order < (0, 0, 0)
 }
 
-// Returns the lowest first. The sort is stable, so ties stay in order of their faces.
+// Compares a / √a_bottom with b / √b_bottom.
+fn compare_parts(a: Integer, a_bottom: Integer, b: Integer, b_bottom: Integer) -> Int {
+  arc.signed_square(a).mul(b_bottom).compare(arc.signed_square(b).mul(a_bottom))
+}
+
+// Returns the poses in the order that they start groups.
 fn stable_heights(item: Product, poses: [Pose]) -> List<Height> {
   claim every height in result { is_stable(poses, height.at) }
   claim every at in 0..item.faces.size {
@@ -117,6 +135,6 @@ fn stable_heights(item: Product, poses: [Pose]) -> List<Height> {
     if poses[at] is :stable(_) { heights.push(Height(at, face, item.center)) }
   }
 
-  heights.sort_with((a, b) => a.is_below(b))
+  heights.sort_with((a, b) => a.goes_before(b))
   heights
 }
