@@ -178,6 +178,9 @@ rocking or a jolt.
 - While the product lies on one of an approved side's faces, the plumb line from the center is
   strictly inside the side's rim: on any listed slope or a gentler one, however it's turned.
 - If a pose is approved, so is its side.
+- A side has little to spare exactly when it has several faces, is approved, and some slope is at
+  least what it tips at less what it rocks by. The slopes are taken as they're judged, with any
+  margin.
 
 **Proved, of a slope as you type it:** a grade, and 0°, 30°, 45° and 60°, are judged as exactly that
 angle, uphill or down. Other degrees are rounded up, which is checked on every run.
@@ -202,6 +205,8 @@ angle, uphill or down. Other degrees are rounded up, which is checked on every r
   it if it isn't stable.
 - Each slope's row names just the poses that survive it, and the last line just the approved ones.
   With `--rock`, they name sides in the same way.
+- If any sides have little to spare, a warning just before the last line names just those, in order.
+  If none has, the last line follows the table of slopes.
 - Each side has one entry, with its own faces and tipping edges. "Falls onto" names the side of the
   face across the edge, or that face if it's in none.
 - When the exit code is 0, what was printed is the report on the product and the options that were

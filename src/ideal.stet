@@ -179,6 +179,20 @@ pub spec fn Arc.doubled(self) -> Arc {
   }
 }
 
+// Pins down the definition above: twice an arc is below just the angles that it plus itself is
+// below.
+pub proof fn doubled_is_a_sum(a: Arc, limit: Arc) {
+  require a.is_acute(), limit.is_acute()
+
+  claim a.doubled().is_below(limit) == sum_is_below(a, a, limit)
+
+  (x, y) = (a.adjacent_squared, a.hypotenuse_squared - a.adjacent_squared)
+  scale = limit.hypotenuse_squared
+  target = limit.adjacent_squared * (a.hypotenuse_squared * a.hypotenuse_squared)
+  sum_by_roots(a, a, limit, x * x * scale, y * y * scale, target)
+  roots_of_multiples(x, y, scale, target)
+}
+
 // Whether this is a + b, or is a right angle if they come to more than that. Either way, it's below
 // just the angles that their sum is below.
 pub spec fn Angle.is_sum_of(self, a: Angle, b: Angle) -> Bool {

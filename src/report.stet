@@ -25,7 +25,8 @@ pub fn write(item: Product, slopes: [Slope], rock: Rock? = none, margin: Margin?
     )
   }
 
-  // Just before the last line, a warning names the approved sides that have little to spare.
+  // Just before the last line, a warning names the approved sides that have little to spare. If
+  // there are none, that line comes straight after the slopes.
   claim if slopes.size > 0 and rock is some(limit) {
     (found, steeper) = (SideSurvey(item, Survey(item), limit), add_to_each(margin, slopes))
     if found.sides.any(side => side.deserves_warning(steeper)) {
@@ -33,6 +34,13 @@ pub fn write(item: Product, slopes: [Slope], rock: Rock? = none, margin: Margin?
         "\nLittle to spare for rocking: "
           + found.names_where(side => side.deserves_warning(steeper))
           + "\n\nApproved for this conveyor: "
+          + found.names_where(side => side.is_approved(steeper))
+          + "\n"
+      )
+    } else {
+      result.ends_with(
+        slope_table(margin, "Sides that survive", found.verdict(steeper).survivors)
+          + "\nApproved for this conveyor: "
           + found.names_where(side => side.is_approved(steeper))
           + "\n"
       )
@@ -81,17 +89,21 @@ fn side_table(sides: SideSurvey) -> Text {
   section("Sides", headings, all_rows(sides.entries()))
 }
 
-// With no slopes, there's no verdict.
-fn add_verdict(edit text: Text, margin: Margin?, heading: Str, take verdict: Verdict) {
-  Verdict { survivors, warned, approved } = take verdict
-  if survivors.is_empty() { return }
+fn slope_table(margin: Margin?, heading: Str, take survivors: List<Row>) -> Text {
   title = if margin is some(extra) {
     "Belt slopes, with a margin of {extra}"
   } else {
     "Belt slopes"
   }
 
-  text.add("\n{section(title, ["Slope", heading], survivors)}")
+  section(title, ["Slope", heading], survivors)
+}
+
+// With no slopes, there's no verdict.
+fn add_verdict(edit text: Text, margin: Margin?, heading: Str, take verdict: Verdict) {
+  Verdict { survivors, warned, approved } = take verdict
+  if survivors.is_empty() { return }
+  text.add("\n{slope_table(margin, heading, survivors)}")
   if warned is some(names) { text.add("\nLittle to spare for rocking: {names}\n") }
   text.add("\nApproved for this conveyor: {approved}\n")
 }

@@ -22,16 +22,19 @@ pub type Stance =
 
 pub spec fn count_with(sides: [Side], at: Size) -> Int { sides.count(side => side.faces.has(at)) }
 
-// A side is a stable pose, or is measured from one and tips later than each that it holds.
+// A side is a stable pose, or has several faces, is measured from one that's stable and tips later
+// than each pose that it holds.
 pub spec fn Side.is_sound(self, item: Product, poses: [Pose]) -> Bool {
   opaque
 
   match @stance {
     :still(tipping) =>
       @faces.size == 1 and @faces[0] < poses.size and poses[@faces[0]] == :stable(tipping)
-    :rocking(together) => (any start in @faces {
-      group.is_stable(poses, start) and together.is_measure_of(item, start, @faces)
-    }) and every at in @faces { at < poses.size and is_improved(poses[at], together) }
+    :rocking(together) => @faces.size > 1
+      and (any start in @faces {
+        group.is_stable(poses, start) and together.is_measure_of(item, start, @faces)
+      })
+      and every at in @faces { at < poses.size and is_improved(poses[at], together) }
   }
 }
 

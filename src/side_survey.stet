@@ -44,15 +44,11 @@ pub fn SideSurvey.verdict(self, slopes: [Slope]) -> Verdict {
   claim result.survivors.size == slopes.size
   claim every i, slope in slopes { @names_survivors(result.survivors[i], slope) }
   claim result.approved == @names_where(found => found.is_approved(slopes))
-  claim (result.warned is not none) == @sides.any(found => found.deserves_warning(slopes))
-  claim if result.warned is some(names) {
-    names == @names_where(found => found.deserves_warning(slopes))
-  }
+  claim @names_warned(result.warned, slopes)
 
-  warned = positions_where(@sides, found => found.has_little_to_spare(slopes))
   Verdict {
     survivors: slopes.map(slope => @slope_row(slope)),
-    warned: if warned.is_empty() { none } else { warned.map(side_name).join(" ") },
+    warned: @warned(slopes),
     approved: @sides_where(found => found.is_approved(slopes)),
   }
 }
@@ -100,6 +96,14 @@ spec fn SideSurvey.names_survivors(self, row: Row, slope: Slope) -> Bool {
   row.size == 2 and row[0] == slope.label and row[1] == @names_where(found => found.survives(slope))
 }
 
+spec fn SideSurvey.names_warned(self, warned: Text?, slopes: [Slope]) -> Bool {
+  if @sides.any(found => found.deserves_warning(slopes)) {
+    warned is some(names) and names == @names_where(found => found.deserves_warning(slopes))
+  } else {
+    warned is none
+  }
+}
+
 // Each edge that ties gets a row, and only the first of them describes the side.
 fn SideSurvey.rows(self, at: Size) -> List<Row> {
   claim @is_described(at, result)
@@ -130,6 +134,20 @@ fn SideSurvey.slope_row(self, slope: Slope) -> Row {
   claim @names_survivors(result, slope)
 
   [slope.label, @sides_where(found => found.survives(slope))]
+}
+
+fn SideSurvey.warned(self, slopes: [Slope]) -> Text? {
+  claim @names_warned(result, slopes)
+
+  var positions = List<Size>()
+  for at, found in @sides {
+    invariant positions == range_list(0, at).filter(i => @sides[i].deserves_warning(slopes))
+    invariant (positions.size > 0) == any i in 0..at { @sides[i].deserves_warning(slopes) }
+
+    if found.has_little_to_spare(slopes) { positions.push(at) }
+  }
+
+  if positions.is_empty() { none } else { positions.map(side_name).join(" ") }
 }
 
 fn SideSurvey.sides_where(self, passes: fn(Side) -> Bool) -> Text {
