@@ -142,7 +142,6 @@ fn SideSurvey.warned(self, slopes: [Slope]) -> Text? {
   var positions = List<Size>()
   for at, found in @sides {
     invariant positions == range_list(0, at).filter(i => @sides[i].deserves_warning(slopes))
-    invariant (positions.size > 0) == any i in 0..at { @sides[i].deserves_warning(slopes) }
 
     if found.has_little_to_spare(slopes) { positions.push(at) }
   }

@@ -28,10 +28,7 @@ pub proof fn sum_stays_below(a: Arc, b: Arc, total: Arc, small_a: Arc, small_b: 
 
   claim sum_is_below(small_a, small_b, large)
 
-  smaller_is_acute(a, small_a)
-  smaller_is_acute(b, small_b)
-
-  // The three arcs change one at a time.
+  // The three arcs change one at a time. The parts swap places, since only the first may shrink.
   part_may_shrink(a, b, total, small_a)
   sum_commutes(small_a, b, total)
   part_may_shrink(b, small_a, total, small_b)
@@ -58,7 +55,6 @@ pub proof fn stays_within_reach(
   arc_is_valid(gravity, normal)
   within_as_arc(gravity, normal, slope)
   (tilt, lean) = (gravity.arc_to(normal), normal.arc_to(down))
-  smaller_is_acute(rock, lean)
   no_shortcut(gravity, normal, down)
   if not gravity.arc_to(down).is_below(reach) {
     sum_stays_below(slope.arc(), rock, reach, tilt, lean, gravity.arc_to(down))
@@ -146,12 +142,6 @@ proof fn gap_is_covered(x: Int, y: Int, z: Int) {
 
   gap = if x > z { x - z } else { z - x }
   roots_keep_order(x * x, y, signed_square(z), x * x, gap * gap, signed_square(z))
-}
-
-proof fn smaller_is_acute(a: Arc, small: Arc) {
-  require a.is_acute(), small.is_valid(), not a.is_below(small)
-
-  claim small.is_acute()
 }
 
 proof fn sum_commutes(a: Arc, b: Arc, total: Arc) {

@@ -132,7 +132,6 @@ proof fn none_is_nearer(d: Vector, a: Vector, b: Vector, blend: Blend) {
     an_end_is_nearest(p, blend)
     scaled_order(dd, signed_square(p.along(blend)), p.size(blend), signed_square(p.da), p.aa)
     scaled_order(dd, signed_square(p.along(blend)), p.size(blend), signed_square(p.db), p.bb)
-    prove not seen.is_below(d.arc_to(a)) or not seen.is_below(d.arc_to(b))
     arc_is_valid(d, a)
     arcs_are_ordered(seen, d.arc_to(a), d.arc_to(b))
   }
