@@ -18,12 +18,17 @@ def run(product, *options):
     return report, os.times().children_user - before.children_user
 
 
-def approved_sides(points, angle):
-    """Checks the time and that each stable pose has one side, and counts the approved sides."""
+def product_file(points):
     lines = ["center 0 0 0"]
     lines += ["corner " + " ".join(str(round(RADIUS * c)) for c in point) for point in points]
-    plain, usual = run("\n".join(lines))
-    report, taken = run("\n".join(lines), "--rock", angle)
+    return "\n".join(lines)
+
+
+def approved_sides(points, angle):
+    """Checks the time and that each stable pose has one side, and counts the approved sides."""
+    product = product_file(points)
+    plain, usual = run(product)
+    report, taken = run(product, "--rock", angle)
     assert taken < 3 * usual, f"--rock {angle} took {taken:.1f} s, against {usual:.1f} s"
 
     tables, sides = report.split("Belt slopes:")[0].split("Sides:\n")
@@ -62,3 +67,8 @@ assert approved_sides(bulging_carton(), "2") == 6
 
 # Each half is one side, with 100,000 faces and as many edges on its rim.
 assert approved_sides(lens(), "10") == 2
+
+# They tip at 88.28° and rock by 1.15°, so 88° leaves them little to spare.
+report, _ = run(product_file(lens()), "--rock", "10", "--slope", "88")
+ending = "\n\nLittle to spare for rocking: S1 S2\n\nApproved for this conveyor: S1 S2\n"
+assert report.endswith(ending), report[-200:]
