@@ -529,3 +529,239 @@ test "measuring along other axes can settle the tie the other way" with scenario
     """
   expect_keeled_sides(prism(keeled_outline, 300).map(p => Point(p.y, -p.x, p.z)), sides)
 }
+
+test "points that aren't corners keep their numbers, in a named file" with scenarios {
+  // One is inside, one is on an edge, one is on a face and the last is a repeat.
+  points = [Point(10, 20, 30), Point(10, 0, 0), Point(10, 20, 0)]
+    + box(20, 40, 60).sorted_by(point => (point.x, point.y, point.z))
+    + [Point(0, 0, 0)]
+  expected = """
+    Stable poses:
+    Face  Tips at  Over edge  Falls onto  Corners
+    F1    63.43°   4-5        F3          4 5 7 6
+                   7-6        F5
+                   6-4        F2
+    F2    26.56°   4-6        F1          4 6 10 8
+                   10-8       F6
+    F3    26.56°   8-9        F6          4 8 9 5
+                   5-4        F1
+    F4    14.03°   9-11       F6          5 9 11 7
+                   7-5        F1
+    F5    26.56°   6-7        F1          6 7 11 10
+                   11-10      F6
+    F6    63.43°   8-10       F2          8 10 11 9
+                   10-11      F5
+                   9-8        F3
+
+    Balanced exactly on an edge: none
+
+    Unstable faces: none
+
+    Belt slopes:
+    Slope   Poses that survive
+    -49.9%  F1 F2 F3 F5 F6
+    26.56°  F1 F2 F3 F5 F6
+
+    Approved for this conveyor: F1 F2 F3 F5 F6
+
+    """
+  with_tool(() => {
+    scenarios.write_file("parts/box.txt", product_file(points, Point(10, 20, 20)))
+    expect run_command("parts/box.txt -s -49.9% --slope 26.56")
+      == CommandResult { stdout: expected }
+  })
+}
+
+fn expect_report(input: Str, options: Str, report: Str) {
+  with_tool(() => {
+    expect run_command("- {options}", input: input) == CommandResult { stdout: report }
+  })
+}
+
+test "a file may mix its line breaks, and needn't end with one" with scenarios {
+  input = "\u{feff}# A wedge\r\ncenter 2 2 2\r\ncorner 0 0 0 # the heel\rcorner 12 0 0\n"
+    + "corner\t0 12 0 # left\u{2028}corner 0 0 12"
+  expected = """
+    Stable poses:
+    Face  Tips at  Over edge  Falls onto  Corners
+    F1    45.00°   1-2        F2          1 2 4
+                   4-1        F3
+    F2    45.00°   1-3        F3          1 3 2
+                   2-1        F1
+    F3    45.00°   1-4        F1          1 4 3
+                   3-1        F2
+    F4    54.73°   2-3        F2          2 3 4
+                   3-4        F3
+                   4-2        F1
+
+    Balanced exactly on an edge: none
+
+    Unstable faces: none
+
+    Belt slopes:
+    Slope  Poses that survive
+    30°    F1 F2 F3 F4
+
+    Approved for this conveyor: F1 F2 F3 F4
+
+    """
+  expect_report(input, "-s 30", expected)
+}
+
+test "an unstable face lists its edges four to a row" with scenarios {
+  base = [
+    (-1000, 0),
+    (-1076, 383),
+    (-1293, 707),
+    (-1617, 924),
+    (-2000, 1000),
+    (-2383, 924),
+    (-2707, 707),
+    (-2924, 383),
+    (-3000, 0),
+    (-2924, -383),
+    (-2707, -707),
+    (-2383, -924),
+    (-2000, -1000),
+    (-1617, -924),
+    (-1293, -707),
+    (-1076, -383),
+  ]
+  corners = base.map(((x, y)) => Point(x, y, -1000)) + [Point(2000, 0, 1000)]
+  expected = """
+    Stable poses:
+    Face  Tips at  Over edge  Falls onto  Corners
+    F1    6.28°    17-1       F3          1 2 17
+    F3    6.28°    1-17       F1          1 17 16
+    F10   4.21°    9-17       F11         8 9 17
+    F11   4.21°    17-9       F10         9 10 17
+
+    Balanced exactly on an edge: none
+
+    Unstable faces:
+    Face  Center is beyond edge    Corners
+    F2    1-16, 16-15, 15-14, 4-3  1 16 15 14 13 12 11 10 9 8 7 6 5 4 3 2
+          3-2, 2-1
+    F4    17-2                     2 3 17
+    F5    17-3                     3 4 17
+    F6    5-17                     4 5 17
+    F7    6-17                     5 6 17
+    F8    7-17                     6 7 17
+    F9    8-17                     7 8 17
+    F12   17-10                    10 11 17
+    F13   17-11                    11 12 17
+    F14   17-12                    12 13 17
+    F15   17-13                    13 14 17
+    F16   15-17                    14 15 17
+    F17   16-17                    15 16 17
+
+    """
+  expect_report(product_file(corners, Point(0, 0, 0)), "", expected)
+}
+
+test "one unit decides a verdict on a cube that reaches the ends of 64 bits" with scenarios {
+  ends = [-Int.max_value(), Int.max_value()]
+  corners = List.filled_by(8, i => Point(ends[i / 4], ends[i / 2 % 2], ends[i % 2]))
+  expected = """
+    Stable poses:
+    Face  Tips at  Over edge  Falls onto  Corners
+    F1    45.00°   1-2        F3          1 2 4 3
+                   2-4        F4
+                   4-3        F5
+                   3-1        F2
+    F2    44.99°   1-3        F1          1 3 7 5
+    F3    44.99°   2-1        F1          1 5 6 2
+    F4    44.99°   4-2        F1          2 6 8 4
+    F5    44.99°   3-4        F1          3 4 8 7
+    F6    44.99°   5-7        F2          5 7 8 6
+                   7-8        F5
+                   8-6        F4
+                   6-5        F3
+
+    Balanced exactly on an edge: none
+
+    Unstable faces: none
+
+    Belt slopes:
+    Slope          Poses that survive
+    44.999999999°  F1 F2 F3 F4 F5 F6
+    100%           F1
+
+    Approved for this conveyor: F1
+
+    """
+  expect_report(product_file(corners, Point(-1, 0, 0)), "-s 44.999999999 -s 100%", expected)
+}
+
+test "a side whose rim is above the center is judged with its margin" with scenarios {
+  expected = """
+    Stable poses:
+    Face  Tips at  Over edge  Falls onto     Corners
+    F2    84.28°   1-4        F3 (unstable)  1 4 3 2
+                   4-3        F5 (unstable)
+                   3-2        F4 (unstable)
+                   2-1        F1 (unstable)
+    F6    85.32°   5-6        F1 (unstable)  5 6 7 8
+                   6-7        F4 (unstable)
+                   7-8        F5 (unstable)
+                   8-5        F3 (unstable)
+
+    Balanced exactly on an edge: none
+
+    Unstable faces:
+    Face  Center is beyond edge  Corners
+    F1    1-2                    1 2 6 5
+    F3    4-1                    1 5 8 4
+    F4    2-3                    2 3 7 6
+    F5    3-4                    3 4 8 7
+
+    Sides:
+    Side  Tips at  Rocks by  Over edge  Falls onto  Faces
+    S1    87.60°   5.72°     6-5        S2          F1 F2 F3 F4 F5
+                             5-8        S2
+                             7-6        S2
+                             8-7        S2
+    S2    85.32°   0.00°     5-6        S1          F6
+                             6-7        S1
+                             7-8        S1
+                             8-5        S1
+
+    Belt slopes, with a margin of 2°:
+    Slope  Sides that survive
+    85°    S1
+
+    Little to spare for rocking: S1
+
+    Approved for this conveyor: S1
+
+    """
+  expect_report(product_file(shapes.dish, Point(0, 0, 0)), "-r 6 -s 85 -m 2", expected)
+}
+
+fn expect_bad_product(input: Str, message: Str) {
+  with_tool(() => {
+    expect run_command("- -s 10", input: input)
+      == CommandResult { exit_code: 1, stderr: "rests: {message}\n" }
+  })
+}
+
+test "a product whose center is on its surface is refused" with scenarios {
+  expect_bad_product(
+    "corner 0 0 0\ncorner 9 0 0\ncorner 0 9 0\ncorner 0 0 9\ncenter 3 3 3\n",
+    "the center of mass is on the product's surface, and has to be inside it",
+  )
+}
+
+test "a flat product is refused" with scenarios {
+  expect_bad_product(
+    "corner 0 0 0\ncorner 9 0 0\ncorner 0 9 0\ncorner 9 9 0\ncenter 3 3 0\n",
+    "a product needs at least four corners that aren't all in one plane",
+  )
+}
+
+test "a coordinate that isn't whole is refused, with its line's number" with scenarios {
+  expect_bad_product(
+    "center 1 1 1\n\ncorner 0 0 0\ncorner 9 0 0.5\ncorner 0 9 0\ncorner 0 0 9\n",
+    "line 4: a coordinate must be a whole number that fits in 64 bits",
+  )
+}

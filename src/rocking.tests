@@ -1,4 +1,4 @@
-import ./shapes { prism }
+import ./shapes { dish, prism }
 
 // Measures the faces that have just the given corners. The first is the starting face, and the
 // center is at the origin.
@@ -43,18 +43,6 @@ test "what it rocks by is rounded up from the exact angle" {
   expect ramp(0, run, 87_488_663_525_924_005 - 100 * unit, unit).ceil_rocking_degrees() == 5
   expect ramp(0, run, 87_488_663_525_924_006 - 100 * unit, unit).ceil_rocking_degrees() == 5.01
 }
-
-// A dish with a flat foot, whose four sides rise by 10% to a lid that's above the center.
-const dish = [
-  Point(-10, -10, -1),
-  Point(10, -10, -1),
-  Point(10, 10, -1),
-  Point(-10, 10, -1),
-  Point(-110, -110, 9),
-  Point(110, -110, 9),
-  Point(110, 110, 9),
-  Point(-110, 110, 9),
-]
 
 // The reach is 93.311°, and the lean is 5.711°.
 test "a rim that's higher than the center has a reach of over 90°" {

@@ -53,6 +53,18 @@ pub fn prism(outline: [(Int, Int)], half_length: Int) -> List<Point> {
     + outline.map(((x, z)) => Point(x, half_length, z))
 }
 
+// A dish with a flat foot, whose four sides rise by 10% to a lid that's above the origin.
+pub const dish = [
+  Point(-10, -10, -1),
+  Point(10, -10, -1),
+  Point(10, 10, -1),
+  Point(-10, 10, -1),
+  Point(-110, -110, 9),
+  Point(110, -110, 9),
+  Point(110, 110, 9),
+  Point(-110, 110, 9),
+]
+
 // Returns the points of a thin pebble around the origin, whose many faces lean only a little from
 // each other. On so coarse a grid, heights and angles often tie, and a mirrored one always has
 // ties.
