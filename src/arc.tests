@@ -1,3 +1,5 @@
+import ./gradient { Gradient }
+import ./rounding
 import ./space { Point }
 
 fn toward(x: Int, y: Int, z: Int) -> Vector { Point(0, 0, 0).to(Point(x, y, z)) }
@@ -12,12 +14,12 @@ test "an arc over 90° isn't taken for the acute one with the same sine" {
 }
 
 test "an arc is the angle that it's made from" (rise: u32, run: u32) {
-  made = of(angle.of_gradient(rise, Int(run) + 1))
+  made = of(Gradient(rise, Int(run) + 1).angle())
   expect made == turn(Int(run) + 1, rise)
 }
 
 test "a sum of arcs in different planes can tie exactly" {
-  (thirty, sixty) = (of(angle.of_degrees(30)), between(toward(1, 1, 0), toward(0, 1, 1)))
+  (thirty, sixty) = (of(rounding.angle_of(30)), between(toward(1, 1, 0), toward(0, 1, 1)))
   expect compare_sum(thirty, thirty, sixty) == 0
   expect compare_sum(thirty, sixty, turn(0, 1)) == 0
   expect compare_sum(sixty, sixty, between(toward(1, 1, 0), toward(0, -1, 1))) == 0

@@ -3,6 +3,7 @@
 import big { Integer }
 import ./angle { Amount, Degrees, Hundredths }
 import ./arc { Arc }
+import ./rounding
 
 // The two cosines have `bits` binary places.
 pub type Bounds { degrees: Degrees, bits: Size, low: Arc, high: Arc }
@@ -11,8 +12,8 @@ const first_bits = 128
 const first_pi = scaled_pi(first_bits)
 
 pub fn Bounds.new(degrees: Degrees, bits: Size = first_bits) -> Bounds {
-  if angle.is_exact(degrees) {
-    exact = arc.of(angle.of_degrees(degrees))
+  if rounding.is_exact(degrees) {
+    exact = arc.of(rounding.angle_of(degrees))
     return Bounds { degrees, bits, low: exact, high: exact }
   }
 

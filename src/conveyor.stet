@@ -1,8 +1,10 @@
 // Belt slopes, and which poses get through them.
 import ./angle { Amount, Angle, Degrees, Typed }
+import ./gradient
 import ./hull { Face }
 import ./ideal
 import ./pose { Pose, Tipping }
+import ./rounding
 import ./space { Point }
 
 // `angle` is what the slope is judged at, which a margin makes steeper than what was typed. A
@@ -17,12 +19,11 @@ pub Slope is FromText {
   misfit = "must be degrees under 90 (12.5) or a grade (20%), with at most 9 decimal places"
 
   fn read(text: Str) -> Slope? {
-    // A grade is a rise for a run of 100.
     claim if text.strip_suffix("%") is some(number) {
       match Amount.read(number) {
         none => result is none
         some(grade) => result is some(slope)
-          and slope.angle.value() == ideal.gradient(grade.units, 100 * 1_000_000_000)
+          and slope.angle.value() == ideal.grade(grade.units)
           and slope.label == "{shortest(grade)}%"
           and slope.typed == :grade(grade)
       }
@@ -31,8 +32,8 @@ pub Slope is FromText {
     claim if text.strip_suffix("%") is none {
       match Amount.read(text.trim_suffix("°")) {
         some(degrees) if -90 < degrees < 90 => result is some(slope)
-          and slope.angle.is_at_least(degrees.abs())
-          and slope.angle == angle.of_degrees(degrees.abs())
+          and rounding.is_at_least(slope.angle, degrees.abs())
+          and slope.angle == rounding.angle_of(degrees.abs())
           and slope.label == "{shortest(degrees)}°"
           and slope.typed == :degrees(degrees)
         else => result is none
@@ -41,11 +42,15 @@ pub Slope is FromText {
 
     typed = try angle.read(text)
     match typed {
-      :grade(grade) => Slope { label: "{shortest(grade)}%", typed, angle: angle.of_grade(grade) }
+      :grade(grade) => Slope {
+        label: "{shortest(grade)}%",
+        typed,
+        angle: gradient.of_grade(grade).angle(),
+      }
       :degrees(degrees) if -90 < degrees < 90 => Slope {
         label: "{shortest(degrees)}°",
         typed,
-        angle: angle.of_degrees(degrees.abs()),
+        angle: rounding.angle_of(degrees.abs()),
       }
       :degrees(_) => none
     }

@@ -16,7 +16,7 @@ test "a slope is degrees or a grade" {
 test "a slope is printed as its label" { expect "{slope("+007.250")}" == "7.25°" }
 
 test "a grade and degrees are judged on one scale" {
-  expect slope("100%").angle.floor_degrees() == 45
+  expect rounding.floor_degrees(slope("100%").angle) == 45
     and not slope("45").angle.is_below(slope("100%").angle)
 
   // The tangent of 10° is 0.176326980708...

@@ -1,37 +1,28 @@
 // Angles under 90°, as a rise for a run. The sum of two of them can be held exactly, which isn't so
 // of angles in general.
 import big { Integer }
-import ./angle { Amount, Angle, Degrees }
+import ./angle { Amount, Angle }
 import ./ideal
 
 // A fall gives the same angle as a rise.
 pub data Gradient { rise: Int, run: Int } where run > 0
 
+pub fn Gradient.new(rise: Int, run: Int) -> Gradient { Gradient { rise, run } }
+
 pub spec fn Gradient.value(self) -> ideal.Angle { ideal.gradient(@rise, @run) }
 
-pub fn of_grade(grade: Amount) -> Gradient {
-  claim result.value() == ideal.gradient(grade.units, 100 * 1_000_000_000)
+pub fn Gradient.angle(self) -> Angle {
+  claim result.value() == @value()
 
-  run: Amount = 100
-  Gradient { rise: grade.units, run: run.units }
+  angle.of_squares(i128(@rise) * @rise, i128(@run) * @run)
 }
 
-// Only 0° and 45° can be held exactly. Other degrees are rounded up, by less than 10^-11 degrees.
-pub fn of_degrees(degrees: Degrees) -> Gradient {
-  claim not result.value().is_below(angle.of_degrees(degrees).value())
-  claim if degrees == 0 or degrees == 45 {
-    not angle.of_degrees(degrees).value().is_below(result.value())
-  }
+// A grade is a rise for a run of 100.
+pub fn of_grade(grade: Amount) -> Gradient {
+  claim result.value() == ideal.grade(grade.units)
 
-  if degrees == 0 { return Gradient { rise: 0, run: 1 } }
-  if degrees == 45 { return Gradient { rise: 1, run: 1 } }
-
-  (rise, run) = angle.estimate_gradient(degrees)
-  if angle.of_gradient(rise, run).is_below(angle.of_degrees(degrees)) {
-    panic("degrees are rounded up")
-  }
-
-  Gradient { rise, run }
+  run: Amount = 100
+  Gradient(grade.units, run.units)
 }
 
 // Adds the two angles, by tan(a + b) = (tan a + tan b) / (1 - tan a tan b). If they come to 90° or

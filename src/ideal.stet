@@ -52,6 +52,9 @@ pub spec fn gradient(rise: Int, run: Int) -> Angle {
   Angle { opposite_squared: rise * rise, hypotenuse_squared: rise * rise + run * run }
 }
 
+// A rise of this many billionths, for a run of 100.
+pub spec fn grade(billionths: Int) -> Angle { gradient(billionths, 100 * 1_000_000_000) }
+
 pub spec fn Angle.is_right(self) -> Bool { @opposite_squared == @hypotenuse_squared }
 
 pub spec data Fraction { top: Int, bottom: Int }

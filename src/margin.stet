@@ -3,6 +3,7 @@ import ./angle { Amount, Angle, Degrees, Typed }
 import ./conveyor { Slope }
 import ./gradient { Gradient }
 import ./ideal
+import ./rounding
 
 pub type Margin { pub readonly slope: Slope }
 
@@ -55,13 +56,13 @@ pub fn Margin.add_to(self, slope: Slope) -> Slope {
 fn sum(a: Typed, b: Typed) -> Angle {
   claim match (in_degrees(a), in_degrees(b)) {
     (some(first), some(second)) if first + second >= 90 => result.value().is_right()
-    (some(first), some(second)) => result == angle.of_degrees(first + second)
+    (some(first), some(second)) => result == rounding.angle_of(first + second)
     else => result.value().is_sum_of(as_gradient(a).value(), as_gradient(b).value())
   }
 
   // Degrees are added before they're rounded, so that 12° and 3° are judged just as 15° is.
   if in_degrees(a) is some(first) and in_degrees(b) is some(second) {
-    return if first + second < 90 { angle.of_degrees(first + second) } else { angle.right() }
+    return if first + second < 90 { rounding.angle_of(first + second) } else { angle.right() }
   }
 
   gradient.sum(as_gradient(a), as_gradient(b))
@@ -98,7 +99,7 @@ fn in_degrees(typed: Typed) -> Degrees? {
   }
 
   claim if typed is :grade(grade) and result is some(size) {
-    (size == 0 or size == 45) and angle.of_grade(grade).is_at_least(size)
+    (size == 0 or size == 45) and rounding.is_at_least(gradient.of_grade(grade).angle(), size)
   }
 
   match typed {
@@ -111,12 +112,12 @@ fn in_degrees(typed: Typed) -> Degrees? {
 
 fn as_gradient(typed: Typed) -> Gradient {
   claim match typed {
-    :degrees(degrees) => result == gradient.of_degrees(degrees.abs())
-    :grade(grade) => result.value() == ideal.gradient(grade.units, 100 * 1_000_000_000)
+    :degrees(degrees) => result == rounding.gradient_of(degrees.abs())
+    :grade(grade) => result.value() == ideal.grade(grade.units)
   }
 
   match typed {
-    :degrees(degrees) => gradient.of_degrees(degrees.abs())
+    :degrees(degrees) => rounding.gradient_of(degrees.abs())
     :grade(grade) => gradient.of_grade(grade)
   }
 }

@@ -1,3 +1,4 @@
+import ./rounding
 import ./shapes { GridPoint, box }
 
 // Stands a product on the rectangle from (0, 0) to (40, 60), whose corners are 1, 3, 4 and 2.
@@ -9,7 +10,8 @@ fn names(edges: [Edge]) -> Text {
 
 fn describe(pose: Pose) -> Text {
   match pose {
-    :stable(tipping) => "tips at {tipping.slope.floor_degrees()} over {names(tipping.edges)}"
+    :stable(tipping) =>
+      "tips at {rounding.floor_degrees(tipping.slope)} over {names(tipping.edges)}"
     :balanced(edges) => "balanced on {names(edges)}"
     :unstable(edges) => "beyond {names(edges)}"
   }
@@ -61,7 +63,7 @@ test "every solid can rest somehow, and tips where a ruler says" (grid: List<Gri
   for face in hull.build(points) {
     :stable(tipping) = on(face, center) else continue
     stable_count += 1
-    shown = F64(tipping.slope.floor_degrees().units) / 100.0
+    shown = F64(rounding.floor_degrees(tipping.slope).units) / 100.0
     expect face.edges.all(edge => measured_degrees(face, edge, center) > shown - 1e-6)
     expect tipping.edges.all(edge => measured_degrees(face, edge, center) < shown + 0.01)
     expect not tipping.edges.is_empty()

@@ -3,6 +3,7 @@ import random
 import ./arc
 import ./hull { Edge, Face }
 import ./pose { Pose, Tipping }
+import ./rounding
 import ./shapes { GridPoint, Unit, box }
 import ./side_model
 import ./space { Point }
@@ -74,7 +75,7 @@ fn model_report(item: Product, slopes: [Slope], margin: Margin?) -> Text {
       :unstable(edges) => unstable.add(model_rows(name, edges, corners))
       :stable(tipping) => {
         falls = tipping.edges.map(edge => "{ends(edge)} {landing(item.faces, poses, at, edge)}")
-        stable.add("{name} {tipping.slope.floor_degrees()}° {falls[0]} {corners}\n")
+        stable.add("{name} {rounding.floor_degrees(tipping.slope)}° {falls[0]} {corners}\n")
         for fall in falls[1..] { stable.add("{fall}\n") }
 
         passes = slopes.map(slope => model_passes(slope, margin, tipping))

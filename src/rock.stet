@@ -2,6 +2,7 @@
 import ./angle { Amount }
 import ./arc { Arc }
 import ./bounds { Bounds }
+import ./gradient
 
 pub type Rock { label: Text, limit: Limit }
 
@@ -22,7 +23,7 @@ pub Rock is FromText {
   fn read(text: Str) -> Rock? {
     limit: Limit = match try angle.read(text) {
       :degrees(degrees) if 0 <= degrees <= max_degrees => :degrees(Bounds(degrees))
-      :grade(grade) if 0 <= grade <= max_grade => :grade(arc.of(angle.of_grade(grade)))
+      :grade(grade) if 0 <= grade <= max_grade => :grade(arc.of(gradient.of_grade(grade).angle()))
       else => return none
     }
 

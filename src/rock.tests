@@ -1,6 +1,8 @@
+import ./gradient { Gradient }
+
 fn allows(text: Str, rise: Int, run: Int) -> Bool {
   rock = Rock.read(text) else panic("that's an angle to rock by")
-  rock.allows(arc.of(angle.of_gradient(rise, run)))
+  rock.allows(arc.of(Gradient(rise, run).angle()))
 }
 
 test "it's written like a slope, from 0° to 10°" {

@@ -11,6 +11,7 @@ import ./pose { Pose, Tipping }
 import ./product { Product }
 import ./rock { Rock }
 import ./rocking { Rocking }
+import ./rounding
 import ./space { Point }
 
 // Faces are given by their positions in the hull, in order.
@@ -117,7 +118,7 @@ pub fn Side.tipping_edges(self) -> [Edge] {
 
 pub fn Side.floor_tipping_degrees(self) -> Hundredths {
   match @stance {
-    :still(tipping) => tipping.slope.floor_degrees()
+    :still(tipping) => rounding.floor_degrees(tipping.slope)
     :rocking(together) => together.floor_tipping_degrees()
   }
 }

@@ -5,6 +5,7 @@ import ./angle { Angle, Hundredths }
 import ./hull { Edge, Face }
 import ./pose { Pose }
 import ./product { Product }
+import ./rounding
 import ./space { Point, Vector }
 
 const places = 600
@@ -44,7 +45,8 @@ fn Turn.is_below(self, other: Turn) -> Bool { @cos.sub(other.cos).compare(tolera
 
 fn Turn.floor_degrees(self) -> Hundredths {
   opposite_squared = @sin.add(tolerance).pow(2)
-  Angle { opposite_squared, hypotenuse_squared: opposite_squared.add(@cos.pow(2)) }.floor_degrees()
+  hypotenuse_squared = opposite_squared.add(@cos.pow(2))
+  rounding.floor_degrees(Angle { opposite_squared, hypotenuse_squared })
 }
 
 // The nearest point is an end, or is where the edge crosses an upright plane that's square to the

@@ -6,6 +6,7 @@ import ./hull { Edge, Face }
 import ./pose { Pose, Tipping }
 import ./product { Product }
 import ./rock { Rock }
+import ./rounding
 import ./side { Side }
 
 // Each pose is at the same position as its face.
@@ -74,7 +75,7 @@ spec fn Survey.is_described(self, at: Size, rows: [Row]) -> Bool {
       and rows.size > 0
       and rows[0].size == 5
       and rows[0][0] == name_of_face(at)
-      and rows[0][1] == "{tipping.slope.floor_degrees()}°"
+      and rows[0][1] == "{rounding.floor_degrees(tipping.slope)}°"
       and rows[0][4] == names_of_corners(@faces[at])
       and every i, edge in tipping.edges {
         rows[i].size >= 4
@@ -192,7 +193,7 @@ fn Survey.stable_rows(self, at: Size, tipping: Tipping) -> List<Row> {
   var rows: List<Row> = [
     [
       face_name(at),
-      "{tipping.slope.floor_degrees()}°",
+      "{rounding.floor_degrees(tipping.slope)}°",
       edge_name(first),
       @landing(first),
       corner_names(@faces[at]),

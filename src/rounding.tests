@@ -1,11 +1,13 @@
+import big { Integer }
+
 test "an exact angle keeps its value, and any other is rounded down" {
-  expect of_gradient(0, 7).floor_degrees() == 0
-  expect of_squares(5, 15).floor_degrees() == 30
-  expect of_gradient(7, 7).floor_degrees() == 45
-  expect of_squares(15, 5).floor_degrees() == 60
-  expect of_gradient(1, 2).floor_degrees() == 26.56  // 26.565°
-  expect of_gradient(Int.max_value() - 1, Int.max_value()).floor_degrees() == 44.99
-  expect of_gradient(Int.min_value(), 1).floor_degrees() == 89.99
+  expect floor_degrees(Gradient(0, 7).angle()) == 0
+  expect floor_degrees(angle.of_squares(5, 15)) == 30
+  expect floor_degrees(Gradient(7, 7).angle()) == 45
+  expect floor_degrees(angle.of_squares(15, 5)) == 60
+  expect floor_degrees(Gradient(1, 2).angle()) == 26.56  // 26.565°
+  expect floor_degrees(Gradient(Int.max_value() - 1, Int.max_value()).angle()) == 44.99
+  expect floor_degrees(Gradient(Int.min_value(), 1).angle()) == 89.99
 }
 
 // The tangents, times 10^18 and rounded down, are 2 - √3, √2 - 1, √(5 - 2√5) and 2 + √3.
@@ -17,8 +19,8 @@ test "degrees are rounded up, and only just" {
     (75, 3_732_050_807_568_877_293),
   ]
   for (degrees, rise) in known {
-    expect of_gradient(rise + 1, 10.pow(18)).is_below(of_degrees(degrees))
-    expect of_degrees(degrees).is_below(of_gradient(rise + rise / 10.pow(13), 10.pow(18)))
+    expect Gradient(rise + 1, 10.pow(18)).angle().is_below(angle_of(degrees))
+    expect angle_of(degrees).is_below(Gradient(rise + rise / 10.pow(13), 10.pow(18)).angle())
   }
 }
 
@@ -73,8 +75,8 @@ const degree: i128 = 1_000_000_000_000_000_000_000_000_000
 fn expect_rounded_up(degrees: Degrees) {
   count = degrees.units * (degree / 1_000_000_000)
   if [0, 30, 45, 60].any(exact => count == exact * degree) { return }
-  expect true_angle(count + 1).is_below(of_degrees(degrees))
-  expect of_degrees(degrees).is_below(true_angle(count + degree / 100_000_000_000))
+  expect true_angle(count + 1).is_below(angle_of(degrees))
+  expect angle_of(degrees).is_below(true_angle(count + degree / 100_000_000_000))
 }
 
 test "any degrees are rounded up, by less than 10^-11" (degrees: Degrees, bits: u64) {
@@ -97,25 +99,25 @@ test "so is every angle that a report can show" {
   for count in 100 * whole..100 * (whole + 1) {
     degrees: Degrees = Amount.units(count * 10_000_000)
     expect_rounded_up(degrees)
-    expect estimate_hundredths(count) == of_degrees(degrees)
+    expect estimate_hundredths(count) == angle_of(degrees)
   }
 }
 
 test "the bound that degrees are checked against is just above the truth" (degrees: Degrees) {
   count = degrees.units * (degree / 1_000_000_000)
-  expect not just_above(degrees).is_below(true_angle(max(count - 1, 0)))
-  expect just_above(degrees).is_below(true_angle(count + degree / 1_000_000_000_000_000))
+  expect not sine.just_above(degrees).is_below(true_angle(max(count - 1, 0)))
+  expect sine.just_above(degrees).is_below(true_angle(count + degree / 1_000_000_000_000_000))
 }
 
 test "the smallest step in degrees gives a steeper angle" (degrees: Degrees) {
   for lower in [degrees, 0, 29.999999999, 30, 44.999999999, 45, 59.999999999, 60, 89.999999998] {
     higher = Degrees.of(lower + Amount.units(1)) else continue
-    expect of_degrees(lower).is_below(of_degrees(higher))
+    expect angle_of(lower).is_below(angle_of(higher))
   }
 }
 
 test "degrees agree with the arctangent" (rise: u16, run: u16) {
   exact = F64(rise).atan2(F64(run) + 1.0).to_degrees()
-  shown = F64(of_gradient(rise, Int(run) + 1).floor_degrees().units) / 100.0
+  shown = F64(floor_degrees(Gradient(rise, Int(run) + 1).angle()).units) / 100.0
   expect exact - 0.01 < shown <= exact
 }
