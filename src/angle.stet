@@ -1,4 +1,16 @@
 // Angles from 0° to 90° that are compared exactly.
+//
+// No one form of an angle can do every job without rounding, so the program has several:
+// - An `Angle` is for comparing a belt's slope with a pose's. Use it unless you need another.
+// - An `Arc` (arc.stet) goes up to 180°. Use it between two directions, or to compare a sum of two
+//   angles with a third.
+// - A `Gradient` (gradient.stet) is a whole rise for a whole run. Use it for a grade, or where you
+//   need the sum itself.
+// - `Bounds` (bounds.stet) compare degrees with an Arc. Use them where degrees mustn't be rounded
+//   either way. Where it's safe to round them up, rounding.stet makes an Angle or a Gradient.
+//
+// What the user types is a `Slope` (slope.stet), and what's judged is a `JudgedSlope`
+// (conveyor.stet), which includes any margin.
 import big { Integer }
 import ./ideal
 
@@ -9,17 +21,9 @@ pub data Angle { opposite_squared: Integer, hypotenuse_squared: Integer }
     and opposite_squared.sign() >= 0
     and opposite_squared.compare(hypotenuse_squared) <= 0
 
-pub type Amount = Decimal(9)
+pub type Amount = Decimal(9)  // The number in a slope as it's typed.
 pub type Degrees = Amount where 0 <= it < 90
-pub type Hundredths = Decimal(2)
-
-// An angle as the user types it. A grade is a rise for a run of 100.
-pub type Typed = degrees(Amount) | grade(Amount)
-
-pub fn read(text: Str) -> Typed? {
-  if text.strip_suffix("%") is some(number) { return :grade(try Amount.read(number)) }
-  :degrees(try Amount.read(text.trim_suffix("°")))
-}
+pub type Hundredths = Decimal(2)  // Degrees as the report's tables show them.
 
 pub spec fn Angle.value(self) -> ideal.Angle {
   ideal.Angle {

@@ -1,66 +1,34 @@
-// Belt slopes, and which poses get through them.
-import ./angle { Amount, Angle, Degrees, Typed }
-import ./gradient
+// Belt slopes as they're judged, and which poses get through them.
+import ./angle { Angle }
 import ./hull { Face }
 import ./ideal
+import ./margin { Margin }
 import ./pose { Pose, Tipping }
-import ./rounding
+import ./slope { Slope }
 import ./space { Point }
 
-// `angle` is what the slope is judged at, which a margin makes steeper than what was typed. A
-// product may face any way on the belt, so a decline has the same angle as an incline.
-pub data Slope { label: Text, typed: Typed, angle: Angle }
+// `angle` includes any margin, and `label` shows the slope as it was given.
+pub type JudgedSlope { pub readonly label: Text, pub readonly angle: Angle }
 
-pub Slope is Shown {
-  fn text(self) -> Text { @label }
-}
+pub fn JudgedSlope.new(given: Slope, margin: Margin?) -> JudgedSlope {
+  claim result.label == given.label()
+  claim result.angle == if margin is some(extra) { extra.add_to(given) } else { given.angle() }
 
-pub Slope is FromText {
-  misfit = "must be degrees under 90 (12.5) or a grade (20%), with at most 9 decimal places"
-
-  fn read(text: Str) -> Slope? {
-    claim if text.strip_suffix("%") is some(number) {
-      match Amount.read(number) {
-        none => result is none
-        some(grade) => result is some(slope)
-          and slope.angle.value() == ideal.grade(grade.units)
-          and slope.label == "{shortest(grade)}%"
-          and slope.typed == :grade(grade)
-      }
-    }
-
-    claim if text.strip_suffix("%") is none {
-      match Amount.read(text.trim_suffix("°")) {
-        some(degrees) if -90 < degrees < 90 => result is some(slope)
-          and rounding.is_at_least(slope.angle, degrees.abs())
-          and slope.angle == rounding.angle_of(degrees.abs())
-          and slope.label == "{shortest(degrees)}°"
-          and slope.typed == :degrees(degrees)
-        else => result is none
-      }
-    }
-
-    typed = try angle.read(text)
-    match typed {
-      :grade(grade) => Slope {
-        label: "{shortest(grade)}%",
-        typed,
-        angle: gradient.of_grade(grade).angle(),
-      }
-      :degrees(degrees) if -90 < degrees < 90 => Slope {
-        label: "{shortest(degrees)}°",
-        typed,
-        angle: rounding.angle_of(degrees.abs()),
-      }
-      :degrees(_) => none
-    }
+  JudgedSlope {
+    label: given.label(),
+    angle: if margin is some(extra) { extra.add_to(given) } else { given.angle() },
   }
 }
 
-fn shortest(amount: Amount) -> Text { amount.text().without_trailing_zeros() }
+pub fn judged_slopes(given: [Slope], margin: Margin?) -> List<JudgedSlope> {
+  claim result.size == given.size
+  claim every i, slope in given { result[i] == JudgedSlope(slope, margin) }
+
+  List.filled_by(given.size, i => JudgedSlope(given[i], margin))
+}
 
 // At exactly its tipping slope a product balances on an edge, which doesn't count.
-pub fn survives(standing: Pose, slope: Slope) -> Bool {
+pub fn survives(standing: Pose, slope: JudgedSlope) -> Bool {
   claim result
     == (standing is :stable(tipping) and slope.angle.value().is_below(tipping.slope.value()))
   claim if slope.angle.value().is_right() { not result }
@@ -69,7 +37,7 @@ pub fn survives(standing: Pose, slope: Slope) -> Bool {
 }
 
 // With no slopes nothing has been checked, so nothing is approved.
-pub fn approves(standing: Pose, slopes: [Slope]) -> Bool {
+pub fn approves(standing: Pose, slopes: [JudgedSlope]) -> Bool {
   claim result == (slopes.size > 0 and every slope in slopes { survives(standing, slope) })
 
   not slopes.is_empty() and slopes.all(slope => survives(standing, slope))
@@ -80,8 +48,8 @@ pub fn approves(standing: Pose, slopes: [Slope]) -> Bool {
 pub proof fn approved_pose_never_topples(
   face: Face,
   center: Point,
-  slopes: [Slope],
-  slope: Slope,
+  slopes: [JudgedSlope],
+  slope: JudgedSlope,
   gravity: ideal.Vector,
 ) {
   require approves(pose.on(face, center), slopes), slopes.has(slope)
@@ -98,7 +66,7 @@ pub proof fn stays_on_its_face(
   face: Face,
   center: Point,
   tipping: Tipping,
-  slope: Slope,
+  slope: JudgedSlope,
   gravity: ideal.Vector,
 ) {
   require pose.is_strictly_inside(face, center), pose.is_weakest(tipping, face, center)

@@ -1,10 +1,10 @@
 import cli
 import io
-import ./conveyor { Slope }
 import ./margin { Margin }
 import ./product { BadLine, BadShape }
 import ./report
 import ./rock { Rock }
+import ./slope { Slope }
 
 // Lists the faces on which a product can rest, the slope that tips each pose and the face that it
 // would fall onto.

@@ -1,10 +1,12 @@
 import random
+import ./angle { Amount }
+import ./conveyor { JudgedSlope }
 
 fn slope(text: Str) -> Slope { Slope.read(text) else panic("that's a slope") }
 
 fn margin(text: Str) -> Margin { Margin.read(text) else panic("that's a margin") }
 
-fn judged(text: Str, extra: Str) -> Angle { margin(extra).add_to(slope(text)).angle }
+fn judged(text: Str, extra: Str) -> Angle { margin(extra).add_to(slope(text)) }
 
 fn are_equal(a: Angle, b: Angle) -> Bool { not a.is_below(b) and not b.is_below(a) }
 
@@ -20,7 +22,7 @@ test "it's written like a slope, from 0° to 45° or from 0% to 100%" {
 
 test "it's shown as a slope would be, and a slope keeps its own label" {
   expect "{margin("2.50")} {margin("5%")} {margin("-0")}" == "2.5° 5% 0°"
-  expect margin("3").add_to(slope("-20.0%")).label == "-20%"
+  expect JudgedSlope(slope("-20.0%"), margin("3")).label == "-20%"
 }
 
 test "a sum that can be typed is judged just as that slope is, uphill or down" {
@@ -39,7 +41,7 @@ test "a sum that can be typed is judged just as that slope is, uphill or down" {
   ]
   sign = each("", "-")
   for (text, extra, total) in sums {
-    expect are_equal(judged("{sign}{text}", extra), slope(total).angle)
+    expect are_equal(judged("{sign}{text}", extra), slope(total).angle())
   }
 }
 
@@ -59,21 +61,11 @@ test "a sum of 90° or more is a right angle, however it's written" {
   expect judged("60", "57.735026918%").is_below(angle.right())
 }
 
-fn text_of(typed: Typed) -> Text {
-  match typed {
-    :degrees(degrees) => "{degrees}"
-    :grade(grade) => "{grade}%"
-  }
-}
-
-test "a margin of 0 changes no slope, and the smallest makes each one steeper" (typed: Typed) {
-  given = Slope.read(text_of(typed)) else return
-  for zero in ["0", "0%"] {
-    expect are_equal(margin(zero).add_to(given).angle, given.angle)
-  }
+test "a margin of 0 changes no slope, and the smallest makes each one steeper" (given: Slope) {
+  for zero in ["0", "0%"] { expect are_equal(margin(zero).add_to(given), given.angle()) }
 
   for least in ["0.000000001", "0.000000001%"] {
-    expect given.angle.is_below(margin(least).add_to(given).angle)
+    expect given.angle().is_below(margin(least).add_to(given))
   }
 }
 

@@ -1,9 +1,10 @@
 // Lays out the report.
 import unicode
-import ./conveyor { Slope }
-import ./margin { Margin, add_to_each }
+import ./conveyor { judged_slopes }
+import ./margin { Margin }
 import ./product { Product }
 import ./rock { Rock }
+import ./slope { Slope }
 import ./survey { Entry, Findings, Row, SideSurvey, Survey, Verdict }
 
 pub fn write(item: Product, slopes: [Slope], rock: Rock? = none, margin: Margin? = none) -> Text {
@@ -11,7 +12,7 @@ pub fn write(item: Product, slopes: [Slope], rock: Rock? = none, margin: Margin?
     result.ends_with(
       "\nApproved for this conveyor: "
         + Survey(item)
-          .names_where(standing => conveyor.approves(standing, add_to_each(margin, slopes)))
+          .names_where(standing => conveyor.approves(standing, judged_slopes(slopes, margin)))
         + "\n"
     )
   }
@@ -20,7 +21,7 @@ pub fn write(item: Product, slopes: [Slope], rock: Rock? = none, margin: Margin?
     result.ends_with(
       "\nApproved for this conveyor: "
         + SideSurvey(item, Survey(item), limit)
-          .names_where(found => found.is_approved(add_to_each(margin, slopes)))
+          .names_where(found => found.is_approved(judged_slopes(slopes, margin)))
         + "\n"
     )
   }
@@ -28,7 +29,7 @@ pub fn write(item: Product, slopes: [Slope], rock: Rock? = none, margin: Margin?
   // Just before the last line, a warning names the approved sides that have little to spare. If
   // there are none, that line comes straight after the slopes.
   claim if slopes.size > 0 and rock is some(limit) {
-    (found, steeper) = (SideSurvey(item, Survey(item), limit), add_to_each(margin, slopes))
+    (found, steeper) = (SideSurvey(item, Survey(item), limit), judged_slopes(slopes, margin))
     if found.sides.any(side => side.deserves_warning(steeper)) {
       result.ends_with(
         "\nLittle to spare for rocking: "
@@ -57,7 +58,7 @@ pub fn write(item: Product, slopes: [Slope], rock: Rock? = none, margin: Margin?
     )
   }
 
-  judged = add_to_each(margin, slopes)
+  judged = judged_slopes(slopes, margin)
   poses = Survey(item)
   var text = face_tables(poses.findings())
   if rock is some(limit) {

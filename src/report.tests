@@ -58,8 +58,8 @@ fn model_section(title: Str, headings: Str, rows: Str) -> Text {
 
 // Compares with the two angles as they are, and never works out their sum.
 fn model_passes(slope: Slope, margin: Margin?, tipping: Tipping) -> Bool {
-  extra = margin else return slope.angle.is_below(tipping.slope)
-  arc.compare_sum(arc.of(slope.angle), arc.of(extra.slope.angle), arc.of(tipping.slope)) < 0
+  extra = margin else return slope.angle().is_below(tipping.slope)
+  arc.compare_sum(arc.of(slope.angle()), arc.of(extra.slope.angle()), arc.of(tipping.slope)) < 0
 }
 
 // The whole report, with one space between its columns.

@@ -3,6 +3,7 @@ import ./angle { Amount }
 import ./arc { Arc }
 import ./bounds { Bounds }
 import ./gradient
+import ./slope { Slope }
 
 pub type Rock { label: Text, limit: Limit }
 
@@ -21,7 +22,7 @@ pub Rock is FromText {
   misfit = "must be from 0 to 10 degrees (1.5) or a grade in that range (2%), with at most 9 decimal places"
 
   fn read(text: Str) -> Rock? {
-    limit: Limit = match try angle.read(text) {
+    limit: Limit = match try Slope.read(text) {
       :degrees(degrees) if 0 <= degrees <= max_degrees => :degrees(Bounds(degrees))
       :grade(grade) if 0 <= grade <= max_grade => :grade(arc.of(gradient.of_grade(grade).angle()))
       else => return none

@@ -3,7 +3,7 @@
 part proofs/side
 
 import ./angle { Hundredths }
-import ./conveyor { Slope }
+import ./conveyor { JudgedSlope }
 import ./group { Group }
 import ./hull { Edge, Face }
 import ./ideal
@@ -137,7 +137,7 @@ pub spec fn Side.tips_above(self, slope: ideal.Angle) -> Bool {
   }
 }
 
-pub fn Side.survives(self, slope: Slope) -> Bool {
+pub fn Side.survives(self, slope: JudgedSlope) -> Bool {
   claim result == @tips_above(slope.angle.value())
 
   match @stance {
@@ -147,13 +147,13 @@ pub fn Side.survives(self, slope: Slope) -> Bool {
 }
 
 // With no slopes nothing has been checked, so nothing is approved.
-pub fn Side.is_approved(self, slopes: [Slope]) -> Bool {
+pub fn Side.is_approved(self, slopes: [JudgedSlope]) -> Bool {
   claim result == (slopes.size > 0 and every slope in slopes { @tips_above(slope.angle.value()) })
 
   not slopes.is_empty() and slopes.all(slope => @survives(slope))
 }
 
-pub spec fn Side.deserves_warning(self, slopes: [Slope]) -> Bool {
+pub spec fn Side.deserves_warning(self, slopes: [JudgedSlope]) -> Bool {
   @stance is :rocking(together)
     and (every slope in slopes { @tips_above(slope.angle.value()) })
     and any slope in slopes { together.is_close_at(slope.angle.value()) }
@@ -161,7 +161,7 @@ pub spec fn Side.deserves_warning(self, slopes: [Slope]) -> Bool {
 
 // This is a rule of thumb. Between its faces a side can stand on a corner, and lean further than it
 // rocks by.
-pub fn Side.has_little_to_spare(self, slopes: [Slope]) -> Bool {
+pub fn Side.has_little_to_spare(self, slopes: [JudgedSlope]) -> Bool {
   claim result == @deserves_warning(slopes)
 
   @stance is :rocking(together)
@@ -174,7 +174,7 @@ pub proof fn approved_pose_has_an_approved_side(
   item: Product,
   poses: [Pose],
   limit: Rock,
-  slopes: [Slope],
+  slopes: [JudgedSlope],
   side: Side,
   at: Size,
 ) {
@@ -195,9 +195,9 @@ pub proof fn approved_side_holds_the_plumb_line(
   item: Product,
   poses: [Pose],
   limit: Rock,
-  slopes: [Slope],
+  slopes: [JudgedSlope],
   side: Side,
-  slope: Slope,
+  slope: JudgedSlope,
   at: Size,
   gravity: ideal.Vector,
 ) {
@@ -239,7 +239,7 @@ pub proof fn no_side_survives_a_right_angle(
   item: Product,
   poses: [Pose],
   side: Side,
-  slope: Slope,
+  slope: JudgedSlope,
 ) {
   require side.is_sound(item, poses), slope.angle.value().is_right()
 

@@ -1,5 +1,6 @@
 import random
 import ./shapes { Unit, prism }
+import ./slope { Slope }
 import ./space { Point, Vector }
 
 fn poses_of(item: Product) -> List<Pose> { item.faces.map(face => pose.on(face, item.center)) }
@@ -49,7 +50,9 @@ fn tilted(down: Vector, toward: Vector, grade: Int) -> Vector {
   }
 }
 
-fn grade_of(percent: Int) -> Slope { Slope.read("{percent}%") else panic("that's a slope") }
+fn grade_of(percent: Int) -> JudgedSlope {
+  JudgedSlope(Slope.read("{percent}%") else panic("that's a slope"), none)
+}
 
 fn expect_what_must_hold(item: Product, tenths: Tenths) {
   sides = sides_at(item, "{tenths / 10}.{tenths % 10}")

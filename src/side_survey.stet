@@ -40,7 +40,7 @@ pub fn SideSurvey.entries(self) -> List<Entry> {
   List.filled_by(@sides.size, at => Entry { at, rows: @rows(at) })
 }
 
-pub fn SideSurvey.verdict(self, slopes: [Slope]) -> Verdict {
+pub fn SideSurvey.verdict(self, slopes: [JudgedSlope]) -> Verdict {
   claim result.survivors.size == slopes.size
   claim every i, slope in slopes { @names_survivors(result.survivors[i], slope) }
   claim result.approved == @names_where(found => found.is_approved(slopes))
@@ -90,13 +90,13 @@ pub spec fn SideSurvey.names_where(self, passes: fn(Side) -> Bool) -> [u8] {
   if positions.size == 0 { "none" } else { positions.map(at => name_of_side(at)).join(" ") }
 }
 
-spec fn SideSurvey.names_survivors(self, row: Row, slope: Slope) -> Bool {
+spec fn SideSurvey.names_survivors(self, row: Row, slope: JudgedSlope) -> Bool {
   opaque
 
   row.size == 2 and row[0] == slope.label and row[1] == @names_where(found => found.survives(slope))
 }
 
-spec fn SideSurvey.names_warned(self, warned: Text?, slopes: [Slope]) -> Bool {
+spec fn SideSurvey.names_warned(self, warned: Text?, slopes: [JudgedSlope]) -> Bool {
   if @sides.any(found => found.deserves_warning(slopes)) {
     warned is some(names) and names == @names_where(found => found.deserves_warning(slopes))
   } else {
@@ -130,13 +130,13 @@ fn SideSurvey.landing(self, edge: Edge) -> Text {
   if @owners[edge.neighbor] is some(at) { side_name(at) } else { @survey.landing(edge) }
 }
 
-fn SideSurvey.slope_row(self, slope: Slope) -> Row {
+fn SideSurvey.slope_row(self, slope: JudgedSlope) -> Row {
   claim @names_survivors(result, slope)
 
   [slope.label, @sides_where(found => found.survives(slope))]
 }
 
-fn SideSurvey.warned(self, slopes: [Slope]) -> Text? {
+fn SideSurvey.warned(self, slopes: [JudgedSlope]) -> Text? {
   claim @names_warned(result, slopes)
 
   var positions = List<Size>()

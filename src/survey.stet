@@ -1,7 +1,7 @@
 // What the report says in each of its cells. src/report.stet lays them out.
 part side_survey
 
-import ./conveyor { Slope }
+import ./conveyor { JudgedSlope }
 import ./hull { Edge, Face }
 import ./pose { Pose, Tipping }
 import ./product { Product }
@@ -47,7 +47,7 @@ pub data Verdict {
   approved: Text,
 }
 
-pub fn Survey.verdict(self, slopes: [Slope]) -> Verdict {
+pub fn Survey.verdict(self, slopes: [JudgedSlope]) -> Verdict {
   claim result.survivors.size == slopes.size
   claim every i, slope in slopes { @names_survivors(result.survivors[i], slope) }
   claim result.warned is none
@@ -131,7 +131,7 @@ pub spec fn Survey.names_where(self, passes: fn(Pose) -> Bool) -> [u8] {
   if positions.size == 0 { "none" } else { positions.map(at => name_of_face(at)).join(" ") }
 }
 
-spec fn Survey.names_survivors(self, row: Row, slope: Slope) -> Bool {
+spec fn Survey.names_survivors(self, row: Row, slope: JudgedSlope) -> Bool {
   opaque
 
   row.size == 2
@@ -214,7 +214,7 @@ fn Survey.landing(self, edge: Edge) -> Text {
   }
 }
 
-fn Survey.slope_row(self, slope: Slope) -> Row {
+fn Survey.slope_row(self, slope: JudgedSlope) -> Row {
   claim @names_survivors(result, slope)
 
   [slope.label, @faces_where(standing => conveyor.survives(standing, slope))]

@@ -1,6 +1,6 @@
 part of side
 
-proof fn outlasts_its_pose(item: Product, poses: [Pose], side: Side, at: Size, slope: Slope) {
+proof fn outlasts_its_pose(item: Product, poses: [Pose], side: Side, at: Size, slope: JudgedSlope) {
   require side.is_sound(item, poses), side.faces.has(at), at < poses.size
   require poses[at] is :stable(alone) and slope.angle.value().is_below(alone.slope.value())
 
@@ -18,7 +18,7 @@ proof fn stays_inside_rim(
   members: [Size],
   start: Size,
   together: Rocking,
-  slope: Slope,
+  slope: JudgedSlope,
   at: Size,
   gravity: ideal.Vector,
 ) {
@@ -55,7 +55,7 @@ proof fn falls_at_a_right_angle(
   members: [Size],
   start: Size,
   together: Rocking,
-  slope: Slope,
+  slope: JudgedSlope,
 ) {
   require together.is_measure_of(item, start, members), slope.angle.value().is_right()
 
