@@ -5,14 +5,17 @@ import ./margin { Margin }
 import ./product { Product }
 import ./rock { Rock }
 import ./slope { Slope }
-import ./survey { Entry, Findings, Row, SideSurvey, Survey, Verdict }
+import ./survey { Entry, Findings, Row, SideSurvey, Survey, Verdict, names_where }
 
 pub fn write(item: Product, slopes: [Slope], rock: Rock? = none, margin: Margin? = none) -> Text {
   claim if slopes.size > 0 and rock is none {
     result.ends_with(
       "\nApproved for this conveyor: "
-        + Survey(item)
-          .names_where(standing => conveyor.approves(standing, judged_slopes(slopes, margin)))
+        + names_where(
+          "F",
+          Survey(item).poses,
+          standing => conveyor.approves(standing, judged_slopes(slopes, margin)),
+        )
         + "\n"
     )
   }
@@ -20,8 +23,11 @@ pub fn write(item: Product, slopes: [Slope], rock: Rock? = none, margin: Margin?
   claim if slopes.size > 0 and rock is some(limit) {
     result.ends_with(
       "\nApproved for this conveyor: "
-        + SideSurvey(item, Survey(item), limit)
-          .names_where(found => found.is_approved(judged_slopes(slopes, margin)))
+        + names_where(
+          "S",
+          SideSurvey(item, Survey(item), limit).sides,
+          found => found.is_approved(judged_slopes(slopes, margin)),
+        )
         + "\n"
     )
   }
@@ -33,16 +39,16 @@ pub fn write(item: Product, slopes: [Slope], rock: Rock? = none, margin: Margin?
     if found.sides.any(side => side.deserves_warning(steeper)) {
       result.ends_with(
         "\nLittle to spare for rocking: "
-          + found.names_where(side => side.deserves_warning(steeper))
+          + names_where("S", found.sides, side => side.deserves_warning(steeper))
           + "\n\nApproved for this conveyor: "
-          + found.names_where(side => side.is_approved(steeper))
+          + names_where("S", found.sides, side => side.is_approved(steeper))
           + "\n"
       )
     } else {
       result.ends_with(
         slope_table(margin, "Sides that survive", found.verdict(steeper).survivors)
           + "\nApproved for this conveyor: "
-          + found.names_where(side => side.is_approved(steeper))
+          + names_where("S", found.sides, side => side.is_approved(steeper))
           + "\n"
       )
     }

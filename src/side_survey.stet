@@ -41,16 +41,21 @@ pub fn SideSurvey.entries(self) -> List<Entry> {
 }
 
 pub fn SideSurvey.verdict(self, slopes: [JudgedSlope]) -> Verdict {
-  claim result.survivors.size == slopes.size
-  claim every i, slope in slopes { @names_survivors(result.survivors[i], slope) }
-  claim result.approved == @names_where(found => found.is_approved(slopes))
-  claim @names_warned(result.warned, slopes)
+  claim result.lists_survivors("S", @sides, slopes, (found, slope) => found.survives(slope))
+  claim result.approved == names_where("S", @sides, found => found.is_approved(slopes))
+  claim result.warns_of("S", @sides, found => found.deserves_warning(slopes))
 
-  Verdict {
-    survivors: slopes.map(slope => @slope_row(slope)),
-    warned: @warned(slopes),
-    approved: @sides_where(found => found.is_approved(slopes)),
-  }
+  // The proof needs these calls to be made by a `map`, which shows that each of them returned.
+  is_warned = @sides.map(found => found.has_little_to_spare(slopes))
+  prove every at, found in @sides { is_warned[at] == found.deserves_warning(slopes) }
+  Verdict(
+    side_letter,
+    @sides,
+    slopes,
+    survives: (found, slope) => found.survives(slope),
+    is_approved: found => found.is_approved(slopes),
+    warned: positions_where(is_warned, flag => flag),
+  )
 }
 
 spec fn SideSurvey.is_described(self, at: Size, rows: [Row]) -> Bool {
@@ -83,26 +88,7 @@ spec fn SideSurvey.names_landing(self, cell: Str, edge: Edge) -> Bool {
   }
 }
 
-spec fn name_of_side(at: Int) -> [u8] { "S" + signed_decimal(at + 1) }
-
-pub spec fn SideSurvey.names_where(self, passes: fn(Side) -> Bool) -> [u8] {
-  positions = range_list(0, @sides.size).filter(at => passes(@sides[at]))
-  if positions.size == 0 { "none" } else { positions.map(at => name_of_side(at)).join(" ") }
-}
-
-spec fn SideSurvey.names_survivors(self, row: Row, slope: JudgedSlope) -> Bool {
-  opaque
-
-  row.size == 2 and row[0] == slope.label and row[1] == @names_where(found => found.survives(slope))
-}
-
-spec fn SideSurvey.names_warned(self, warned: Text?, slopes: [JudgedSlope]) -> Bool {
-  if @sides.any(found => found.deserves_warning(slopes)) {
-    warned is some(names) and names == @names_where(found => found.deserves_warning(slopes))
-  } else {
-    warned is none
-  }
-}
+spec fn name_of_side(at: Int) -> [u8] { name_of("S", at) }
 
 // Each edge that ties gets a row, and only the first of them describes the side.
 fn SideSurvey.rows(self, at: Size) -> List<Row> {
@@ -130,34 +116,10 @@ fn SideSurvey.landing(self, edge: Edge) -> Text {
   if @owners[edge.neighbor] is some(at) { side_name(at) } else { @survey.landing(edge) }
 }
 
-fn SideSurvey.slope_row(self, slope: JudgedSlope) -> Row {
-  claim @names_survivors(result, slope)
-
-  [slope.label, @sides_where(found => found.survives(slope))]
-}
-
-fn SideSurvey.warned(self, slopes: [JudgedSlope]) -> Text? {
-  claim @names_warned(result, slopes)
-
-  var positions = List<Size>()
-  for at, found in @sides {
-    invariant positions == range_list(0, at).filter(i => @sides[i].deserves_warning(slopes))
-
-    if found.has_little_to_spare(slopes) { positions.push(at) }
-  }
-
-  if positions.is_empty() { none } else { positions.map(side_name).join(" ") }
-}
-
-fn SideSurvey.sides_where(self, passes: fn(Side) -> Bool) -> Text {
-  claim result == @names_where(passes)
-
-  positions = positions_where(@sides, passes)
-  if positions.is_empty() { "none" } else { positions.map(side_name).join(" ") }
-}
+const side_letter = "S"
 
 fn side_name(at: Size) -> Text {
   claim result == name_of_side(at)
 
-  "S{at + 1}"
+  numbered(side_letter, at)
 }

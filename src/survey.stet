@@ -1,5 +1,5 @@
 // What the report says in each of its cells. src/report.stet lays them out.
-part side_survey
+part side_survey, verdict
 
 import ./conveyor { JudgedSlope }
 import ./hull { Edge, Face }
@@ -10,7 +10,7 @@ import ./rounding
 import ./side { Side }
 
 // Each pose is at the same position as its face.
-pub type Survey { faces: [Face], poses: List<Pose> }
+pub type Survey { faces: [Face], pub readonly poses: List<Pose> }
 
 pub fn Survey.new(item: Product) -> Survey {
   claim result.faces == item.faces and result.poses.size == item.faces.size
@@ -41,23 +41,19 @@ pub fn Survey.findings(self) -> Findings {
   }
 }
 
-pub data Verdict {
-  survivors: List<Row>,  // Each slope, and what survives it.
-  warned: Text?,         // The sides that have little to spare, if there are any.
-  approved: Text,
-}
-
+// A pose doesn't rock, so none is warned of.
 pub fn Survey.verdict(self, slopes: [JudgedSlope]) -> Verdict {
-  claim result.survivors.size == slopes.size
-  claim every i, slope in slopes { @names_survivors(result.survivors[i], slope) }
+  claim result.lists_survivors("F", @poses, slopes, conveyor.survives)
+  claim result.approved == names_where("F", @poses, standing => conveyor.approves(standing, slopes))
   claim result.warned is none
-  claim result.approved == @names_where(standing => conveyor.approves(standing, slopes))
 
-  Verdict {
-    survivors: slopes.map(slope => @slope_row(slope)),
-    warned: none,
-    approved: @faces_where(standing => conveyor.approves(standing, slopes)),
-  }
+  Verdict(
+    face_letter,
+    @poses,
+    slopes,
+    survives: conveyor.survives,
+    is_approved: standing => conveyor.approves(standing, slopes),
+  )
 }
 
 // The entries are those of the faces whose poses are of one kind, once each, and each is right.
@@ -116,7 +112,7 @@ spec fn Survey.names_landing(self, cell: Str, edge: Edge) -> Bool {
   }
 }
 
-spec fn name_of_face(at: Int) -> [u8] { "F" + signed_decimal(at + 1) }
+spec fn name_of_face(at: Int) -> [u8] { name_of("F", at) }
 
 spec fn name_of_edge(edge: Edge) -> [u8] {
   signed_decimal(edge.start.number) + "-" + signed_decimal(edge.end.number)
@@ -124,19 +120,6 @@ spec fn name_of_edge(edge: Edge) -> [u8] {
 
 spec fn names_of_corners(face: Face) -> [u8] {
   face.edges.map(edge => signed_decimal(edge.start.number)).join(" ")
-}
-
-pub spec fn Survey.names_where(self, passes: fn(Pose) -> Bool) -> [u8] {
-  positions = range_list(0, @poses.size).filter(at => passes(@poses[at]))
-  if positions.size == 0 { "none" } else { positions.map(at => name_of_face(at)).join(" ") }
-}
-
-spec fn Survey.names_survivors(self, row: Row, slope: JudgedSlope) -> Bool {
-  opaque
-
-  row.size == 2
-    and row[0] == slope.label
-    and row[1] == @names_where(standing => conveyor.survives(standing, slope))
 }
 
 fn Survey.entries_where(self, is_of_kind: fn(Pose) -> Bool) -> List<Entry> {
@@ -214,23 +197,12 @@ fn Survey.landing(self, edge: Edge) -> Text {
   }
 }
 
-fn Survey.slope_row(self, slope: JudgedSlope) -> Row {
-  claim @names_survivors(result, slope)
-
-  [slope.label, @faces_where(standing => conveyor.survives(standing, slope))]
-}
-
-fn Survey.faces_where(self, passes: fn(Pose) -> Bool) -> Text {
-  claim result == @names_where(passes)
-
-  positions = positions_where(@poses, passes)
-  if positions.is_empty() { "none" } else { positions.map(face_name).join(" ") }
-}
+const face_letter = "F"
 
 fn face_name(at: Size) -> Text {
   claim result == name_of_face(at)
 
-  "F{at + 1}"
+  numbered(face_letter, at)
 }
 
 fn edge_name(edge: Edge) -> Text {
