@@ -1,6 +1,6 @@
 // Lays out the report.
 import unicode
-import ./conveyor { judged_slopes }
+import ./conveyor { JudgedSlope, judged_slopes }
 import ./margin { Margin }
 import ./product { Product }
 import ./rock { Rock }
@@ -8,61 +8,8 @@ import ./slope { Slope }
 import ./survey { Entry, Findings, Row, SideSurvey, Survey, Verdict, names_where }
 
 pub fn write(item: Product, slopes: [Slope], rock: Rock? = none, margin: Margin? = none) -> Text {
-  claim if slopes.size > 0 and rock is none {
-    result.ends_with(
-      "\nApproved for this conveyor: "
-        + names_where(
-          "F",
-          Survey(item).poses,
-          standing => conveyor.approves(standing, judged_slopes(slopes, margin)),
-        )
-        + "\n"
-    )
-  }
-
-  claim if slopes.size > 0 and rock is some(limit) {
-    result.ends_with(
-      "\nApproved for this conveyor: "
-        + names_where(
-          "S",
-          SideSurvey(item, Survey(item), limit).sides,
-          found => found.is_approved(judged_slopes(slopes, margin)),
-        )
-        + "\n"
-    )
-  }
-
-  // Just before the last line, a warning names the approved sides that have little to spare. If
-  // there are none, that line comes straight after the slopes.
-  claim if slopes.size > 0 and rock is some(limit) {
-    (found, steeper) = (SideSurvey(item, Survey(item), limit), judged_slopes(slopes, margin))
-    if found.sides.any(side => side.deserves_warning(steeper)) {
-      result.ends_with(
-        "\nLittle to spare for rocking: "
-          + names_where("S", found.sides, side => side.deserves_warning(steeper))
-          + "\n\nApproved for this conveyor: "
-          + names_where("S", found.sides, side => side.is_approved(steeper))
-          + "\n"
-      )
-    } else {
-      result.ends_with(
-        slope_table(margin, "Sides that survive", found.verdict(steeper).survivors)
-          + "\nApproved for this conveyor: "
-          + names_where("S", found.sides, side => side.is_approved(steeper))
-          + "\n"
-      )
-    }
-  }
-
-  // A margin changes nothing in the tables of faces and sides, which are made without it.
-  claim if rock is none { result.starts_with(face_tables(Survey(item).findings())) }
-  claim if rock is some(limit) {
-    result.starts_with(
-      face_tables(Survey(item).findings())
-        + "\n"
-        + side_table(SideSurvey(item, Survey(item), limit))
-    )
-  }
+  claim result.starts_with(opening(item, rock))
+  claim if slopes.size > 0 { result.ends_with(ending(item, slopes, rock, margin)) }
 
   judged = judged_slopes(slopes, margin)
   poses = Survey(item)
@@ -128,3 +75,37 @@ fn section(title: Str, take headings: Row, take rows: List<Row>) -> Text {
   rows.insert(0, headings)
   "{title}:\n{unicode.format_table(rows, [])}"
 }
+
+// The rest of this file is for the claims on `write`.
+
+// These are the tables of faces and sides. They're made without the margin, so it can't change
+// them.
+spec fn opening(item: Product, rock: Rock?) -> [u8] {
+  faces = face_tables(Survey(item).findings())
+  limit = rock else return faces
+  faces + "\n" + side_table(SideSurvey(item, Survey(item), limit))
+}
+
+// The last line names just the poses or sides that are approved, with the margin.
+spec fn ending(item: Product, slopes: [Slope], rock: Rock?, margin: Margin?) -> [u8] {
+  (poses, judged) = (Survey(item), judged_slopes(slopes, margin))
+  if rock is some(limit) {
+    return side_ending(SideSurvey(item, poses, limit), judged, margin)
+  }
+
+  last_line(names_where("F", poses.poses, standing => conveyor.approves(standing, judged)))
+}
+
+// Just before the last line, a warning names the approved sides that have little to spare. If there
+// are none, that line comes straight after the slopes.
+spec fn side_ending(found: SideSurvey, judged: [JudgedSlope], margin: Margin?) -> [u8] {
+  approved = names_where("S", found.sides, side => side.is_approved(judged))
+  if found.sides.any(side => side.deserves_warning(judged)) {
+    warned = names_where("S", found.sides, side => side.deserves_warning(judged))
+    "\nLittle to spare for rocking: " + warned + "\n" + last_line(approved)
+  } else {
+    slope_table(margin, "Sides that survive", found.verdict(judged).survivors) + last_line(approved)
+  }
+}
+
+spec fn last_line(approved: [u8]) -> [u8] { "\nApproved for this conveyor: " + approved + "\n" }
