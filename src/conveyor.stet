@@ -74,7 +74,7 @@ pub proof fn stays_on_its_face(
   require gravity.is_within(slope.angle.value(), face.plane.normal.value())
 
   claim every edge in face.edges { gravity.dot(pose.pivot_normal(edge, center)) > 0 } by {
-    ideal.stays_on_its_side(
+    ideal.stays_clear_of_plane(
       gravity,
       face.plane.normal.value(),
       pose.pivot_normal(edge, center),

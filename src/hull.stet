@@ -1,4 +1,4 @@
-// The product's outer hull: the mesh, with each flat side merged into one face.
+// The product's outer hull: the mesh, with the triangles in each plane merged into one face.
 part proofs/hull
 
 import ./ideal
@@ -51,8 +51,8 @@ pub spec fn Edge.is_shared(self, faces: [Face]) -> Bool {
 }
 
 // At the end of the edge, the outline turns left as seen from outside, and leaves the plane of the
-// edge's neighbor. So that corner isn't partway along an edge, and the edge doesn't cut a flat side
-// in two.
+// edge's neighbor. So that corner isn't partway along an edge, and the edge doesn't cut a flat
+// stretch in two.
 pub spec fn Face.is_sharp_at(self, at: Size, faces: [Face]) -> Bool {
   opaque
 
@@ -102,7 +102,7 @@ pub spec fn is_hull_of(faces: [Face], points: [Point]) -> Bool {
 
 // An outline runs counterclockwise around all that the product would stand on: no point in a face's
 // plane is beyond one of its edges. So an edge that the product tips over is really there.
-pub proof fn outline_encloses_its_side(
+pub proof fn outline_encloses_its_face(
   faces: [Face],
   points: [Point],
   face: Face,
@@ -120,7 +120,7 @@ pub proof fn outline_encloses_its_side(
   neighbor = faces[edge.neighbor]
   prove face.touches_outside_of(points) and face.is_closed() and face.is_sharp_at(at, faces)
   ends_are_in_plane(neighbor, points)
-  ideal.inner_side_is_left(
+  ideal.inside_is_left(
     face.plane.value(),
     neighbor.plane.value(),
     edge.start.point.value(),
@@ -135,15 +135,15 @@ pub fn build(points: [Point]) -> List<Face> {
   claim if succeeds { is_hull_of(result, points) } else { mesh.is_flat(points) }
 
   surface = mesh.wrap(points)
-  var sides = List<Side>(), merged = Set<Triangle>()
+  var patches = List<Patch>(), merged = Set<Triangle>()
   for triangle in surface.triangles() {
     if merged.has(triangle) { continue }
-    rim = merge_flat_side(surface, points, triangle, edit merged)
-    sides.push(Side { triangle, corners: outline(rim, points) })
+    rim = merge_patch(surface, points, triangle, edit merged)
+    patches.push(Patch { triangle, corners: outline(rim, points) })
   }
 
-  sides.sort_by(side => side.corners[..])
-  faces = link_faces(sides, points)
+  patches.sort_by(patch => patch.corners[..])
+  faces = link_faces(patches, points)
   if not is_sharp_solid(faces) { panic("a hull is a solid with sharp edges and corners") }
   faces
 }
@@ -178,12 +178,13 @@ fn position_after(at: Size, size: Size) -> Size {
   if at + 1 < size { at + 1 } else { 0 }
 }
 
-// A flat side of the mesh: one of its triangles, and the positions of its corners.
-type Side { triangle: Triangle, corners: List<Size> }
+// All the mesh's triangles in one plane, which will become a face. It keeps one of them, and the
+// positions of its corners.
+type Patch { triangle: Triangle, corners: List<Size> }
 
 // Marks every triangle in the plane of `first` as merged, and returns the edges around them, as a
 // map from each one's start to its end.
-fn merge_flat_side(
+fn merge_patch(
   surface: Mesh,
   points: [Point],
   first: Triangle,
@@ -245,7 +246,7 @@ fn outline(rim: Map<Size, Size>, points: [Point]) -> List<Size> {
   turns[lowest..] + turns[..lowest]
 }
 
-fn Side.edge(self, at: Size) -> mesh.Edge {
+fn Patch.edge(self, at: Size) -> mesh.Edge {
   mesh.Edge { start: @corners[at], end: @corners[position_after(at, @corners.size)] }
 }
 
@@ -253,8 +254,8 @@ fn corner_at(points: [Point], position: Size) -> Corner {
   Corner { number: position + 1, point: points[position] }
 }
 
-fn link_faces(sides: [Side], points: [Point]) -> List<Face> {
-  proved require every side in sides { side.is_sound(points) }
+fn link_faces(patches: [Patch], points: [Point]) -> List<Face> {
+  proved require every patch in patches { patch.is_sound(points) }
 
   claim has_no_repeated_edge(result)
   claim every face in result { face.touches_outside_of(points) and face.is_closed() }
@@ -262,49 +263,49 @@ fn link_faces(sides: [Side], points: [Point]) -> List<Face> {
     every edge in face.edges { edge.is_shared(result) }
   }
 
-  owners = edge_owners(sides)
+  owners = edge_owners(patches)
   var faces = List<Face>()
-  for position, side in sides {
+  for position, patch in patches {
     invariant faces.size == position
 
-    faces.push(side.face(points, owners))
+    faces.push(patch.face(points, owners))
   }
 
   prove every at, face in faces { face.touches_outside_of(points) and face.is_closed() } by {
-    face_is_sound(face, sides[at], points, owners)
+    face_is_sound(face, patches[at], points, owners)
   }
 
   prove every at, face in faces {
     every edge in face.edges { edge.is_shared(faces) }
   } by {
-    edges_are_shared(faces, sides, points, owners, at)
+    edges_are_shared(faces, patches, points, owners, at)
   }
 
   faces
 }
 
-// Where an edge is: the position of its side, and its position there.
-data Owner { side: Size, at: Size }
+// Where an edge is: the position of its patch, and its position there.
+data Owner { patch: Size, at: Size }
 
-fn edge_owners(sides: [Side]) -> Map<mesh.Edge, Owner> {
-  claim are_owners(result, sides)
-  claim every position, side in sides { side.is_listed(position, side.corners.size, result) }
+fn edge_owners(patches: [Patch]) -> Map<mesh.Edge, Owner> {
+  claim are_owners(result, patches)
+  claim every position, patch in patches { patch.is_listed(position, patch.corners.size, result) }
 
   var owners = Map<mesh.Edge, Owner>()
-  for position, side in sides {
-    for at in 0..side.corners.size {
-      invariant every i in 0..position { sides[i].is_listed(i, sides[i].corners.size, owners) }
-      invariant side.is_listed(position, at, owners)
+  for position, patch in patches {
+    for at in 0..patch.corners.size {
+      invariant every i in 0..position { patches[i].is_listed(i, patches[i].corners.size, owners) }
+      invariant patch.is_listed(position, at, owners)
 
-      if owners.has(side.edge(at)) { panic("only one face is on the left of an edge") }
-      owners[side.edge(at)] = Owner { side: position, at }
+      if owners.has(patch.edge(at)) { panic("only one face is on the left of an edge") }
+      owners[patch.edge(at)] = Owner { patch: position, at }
     }
   }
 
   owners
 }
 
-fn Side.face(self, points: [Point], owners: Map<mesh.Edge, Owner>) -> Face {
+fn Patch.face(self, points: [Point], owners: Map<mesh.Edge, Owner>) -> Face {
   claim result.is_made_from(self, points, owners)
 
   edges = List.filled_by(@corners.size, at => {
@@ -313,7 +314,7 @@ fn Side.face(self, points: [Point], owners: Map<mesh.Edge, Owner>) -> Face {
     Edge {
       start: corner_at(points, edge.start),
       end: corner_at(points, edge.end),
-      neighbor: across.side,
+      neighbor: across.patch,
     }
   })
 

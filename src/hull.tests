@@ -26,8 +26,8 @@ test "a point that's given first is still dropped from an edge or a face" {
 }
 
 test "a bulge of one unit in a huge face isn't merged away" {
-  side = Int.max_value() - 1
-  expect build(box(side, side, side) + [Point(side / 2, side / 2, side + 1)]).size == 9
+  length = Int.max_value() - 1
+  expect build(box(length, length, length) + [Point(length / 2, length / 2, length + 1)]).size == 9
 }
 
 fn offset(from: Point, to: Point) -> [Integer; 3] {
@@ -38,9 +38,9 @@ fn offset(from: Point, to: Point) -> [Integer; 3] {
   ]
 }
 
-// Returns each point's side of the plane through a, b and c: 1 if it sees them run
+// Returns the sign of each point's height above the plane through a, b and c: 1 if it sees them run
 // counterclockwise, and 0 if it's in the plane. The model shares no geometry with the code.
-fn sides_of(a: Point, b: Point, c: Point, points: [Point]) -> List<Int> {
+fn height_signs(a: Point, b: Point, c: Point, points: [Point]) -> List<Int> {
   (u, v) = (offset(a, b), offset(a, c))
   minors = List.filled_by(3, i => {
     (j, k) = ((i + 1) % 3, (i + 2) % 3)
@@ -60,8 +60,8 @@ fn supporting_planes(points: [Point]) -> Set<List<Bool>> {
   for i, a in points {
     for j, b in points[..i] {
       for c in points[..j] {
-        sides = sides_of(a, b, c, points)
-        if sides.has(1) != sides.has(-1) { planes.add(sides.map(side => side == 0)) }
+        signs = height_signs(a, b, c, points)
+        if signs.has(1) != signs.has(-1) { planes.add(signs.map(sign => sign == 0)) }
       }
     }
   }
@@ -81,10 +81,10 @@ fn expect_the_faces_that_a_search_finds(given: [Point]) {
   expect faces.map(face => face.corner_numbers()).is_sorted()
   for position, face in faces {
     [a, b, c, ..] = face.edges.map(edge => edge.start.point) else panic("a face has three corners")
-    sides = sides_of(a, b, c, points)
-    expect not sides.has(1)
-    expect points.map(point => face.plane.height(point).sign()) == sides
-    expect expected.swap_remove(sides.map(side => side == 0))
+    signs = height_signs(a, b, c, points)
+    expect not signs.has(1)
+    expect points.map(point => face.plane.height(point).sign()) == signs
+    expect expected.swap_remove(signs.map(sign => sign == 0))
 
     numbers = face.corner_numbers()
     expect numbers.first() == numbers.min() and Set.of(numbers).size == numbers.size
@@ -93,7 +93,7 @@ fn expect_the_faces_that_a_search_finds(given: [Point]) {
       expect edge.end == next.start and given.find(edge.start.point) == edge.start.number - 1
 
       // The outline turns left at every corner, and the neighbor has the same edge in reverse.
-      expect sides_of(edge.start.point, edge.end.point, next.end.point, points) == sides
+      expect height_signs(edge.start.point, edge.end.point, next.end.point, points) == signs
       expect edge.neighbor != position
       expect faces[edge.neighbor].edges.has(Edge {
         start: edge.end,

@@ -73,8 +73,8 @@ test "a box's approved poses match a simple model" (gaps: [Gap; 6], first: Grade
   var approved = List<Text>()
   for face, height in gaps {
     var passes = true
-    for side, reach in gaps {
-      if axes[side] == axes[face] { continue }
+    for other, reach in gaps {
+      if axes[other] == axes[face] { continue }
       if grades.any(grade => grade.abs() * height >= 4 * reach) { passes = false }
     }
 

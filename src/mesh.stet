@@ -68,7 +68,7 @@ pub fn Triangle.opposite(self, edge: Edge) -> Size { @a + @b + @c - edge.start -
 // Returns the same edge as the triangle on its other side has it.
 pub fn Edge.reversed(self) -> Edge { Edge { start: @end, end: @start } }
 
-// A closed convex surface. A flat side may be cut into many triangles.
+// A closed convex surface. A flat stretch may be cut into many triangles.
 pub type Mesh { by_edge: Map<Edge, Triangle> }
   claim every edge, triangle in @by_edge { triangle.has(edge) }
 

@@ -23,7 +23,7 @@ pub spec fn pivot_normal(edge: Edge, center: Point) -> ideal.Vector {
 
 // On a level belt, this is positive if the center is on the face's side of the edge, and zero if
 // it's right over the edge's line.
-pub spec fn margin(face: Face, edge: Edge, center: Point) -> Int {
+pub spec fn inset(face: Face, edge: Edge, center: Point) -> Int {
   face.plane.normal.value().dot(pivot_normal(edge, center))
 }
 
@@ -35,14 +35,14 @@ pub spec fn tipping_slope(face: Face, edge: Edge, center: Point) -> ideal.Angle 
 }
 
 pub spec fn is_strictly_inside(face: Face, center: Point) -> Bool {
-  every edge in face.edges { margin(face, edge, center) > 0 }
+  every edge in face.edges { inset(face, edge, center) > 0 }
 }
 
 // A tipping slope isn't understated. Gravity that leans by just that much, straight toward the
 // edge, leaves the product with nothing to hold it back.
 pub proof fn tipping_slope_is_reached(face: Face, edge: Edge, center: Point) {
   require face.plane.value().height(edge.start.point.value()) == 0
-  require face.plane.value().height(center.value()) < 0, margin(face, edge, center) > 0
+  require face.plane.value().height(center.value()) < 0, inset(face, edge, center) > 0
 
   claim any gravity: ideal.Vector {
     gravity.is_within(tipping_slope(face, edge, center), face.plane.normal.value())
@@ -58,23 +58,23 @@ pub proof fn tipping_slope_is_reached(face: Face, edge: Edge, center: Point) {
 
 pub fn on(face: Face, center: Point) -> Pose {
   claim (result is :stable(_)) == is_strictly_inside(face, center)
-  claim (result is :unstable(_)) == any edge in face.edges { margin(face, edge, center) < 0 }
+  claim (result is :unstable(_)) == any edge in face.edges { inset(face, edge, center) < 0 }
   claim if result is :balanced(edges) {
-    edges == face.edges.filter(edge => margin(face, edge, center) == 0)
+    edges == face.edges.filter(edge => inset(face, edge, center) == 0)
   }
 
   claim if result is :unstable(edges) {
-    edges == face.edges.filter(edge => margin(face, edge, center) < 0)
+    edges == face.edges.filter(edge => inset(face, edge, center) < 0)
   }
 
   claim if result is :stable(tipping) {
     is_weakest(tipping, face, center) and tipping.edges.size > 0
   }
 
-  beyond = face.edges.filter(edge => side_of(face, edge, center) < 0)
+  beyond = face.edges.filter(edge => inset_sign(face, edge, center) < 0)
   if not beyond.is_empty() { return :unstable(beyond) }
 
-  under = face.edges.filter(edge => side_of(face, edge, center) == 0)
+  under = face.edges.filter(edge => inset_sign(face, edge, center) == 0)
   if not under.is_empty() { return :balanced(under) }
 
   :stable(find_weakest(face, center))
@@ -116,9 +116,9 @@ fn pivot_plane(edge: Edge, center: Point) -> Plane {
   Plane.through(edge.start.point, edge.end.point, center)
 }
 
-fn side_of(face: Face, edge: Edge, center: Point) -> Int {
-  claim (result < 0) == (margin(face, edge, center) < 0)
-  claim (result == 0) == (margin(face, edge, center) == 0)
+fn inset_sign(face: Face, edge: Edge, center: Point) -> Int {
+  claim (result < 0) == (inset(face, edge, center) < 0)
+  claim (result == 0) == (inset(face, edge, center) == 0)
 
   face.plane.normal.dot(pivot_plane(edge, center).normal).sign()
 }

@@ -9,8 +9,8 @@ test "a plane's height is positive above it, zero in it and negative below it" {
 test "the farthest points don't overflow" {
   (low, high) = (Int.min_value(), Int.max_value())
   floor = Plane.through(Point(low, low, low), Point(high, low, low), Point(low, high, low))
-  side = Integer.from_int(2).pow(64).sub_int(1)
-  expect floor.height(Point(high, high, high)) == side.pow(3)
+  length = Integer.from_int(2).pow(64).sub_int(1)
+  expect floor.height(Point(high, high, high)) == length.pow(3)
 }
 
 test "a plane holds the points that it's made from" (a: Point, b: Point, c: Point) {

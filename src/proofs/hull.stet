@@ -10,43 +10,43 @@ spec fn is_level_with(triangle: Triangle, first: Triangle, points: [Point]) -> B
     and is_in_plane(first, points, triangle.c)
 }
 
-spec fn Side.is_sound(self, points: [Point]) -> Bool {
+spec fn Patch.is_sound(self, points: [Point]) -> Bool {
   opaque
 
   mesh.encloses(@triangle.ideal_plane(points), points)
     and every at in @corners { is_in_plane(@triangle, points, at) }
 }
 
-spec fn are_owners(owners: Map<mesh.Edge, Owner>, sides: [Side]) -> Bool {
+spec fn are_owners(owners: Map<mesh.Edge, Owner>, patches: [Patch]) -> Bool {
   every edge, owner in owners {
-    owner.side < sides.size
-      and owner.at < sides[owner.side].corners.size
-      and sides[owner.side].edge(owner.at) == edge
+    owner.patch < patches.size
+      and owner.at < patches[owner.patch].corners.size
+      and patches[owner.patch].edge(owner.at) == edge
   }
 }
 
 spec fn Face.is_made_from(
   self,
-  side: Side,
+  patch: Patch,
   points: [Point],
   owners: Map<mesh.Edge, Owner>,
 ) -> Bool {
   opaque
 
-  @plane.value() == side.triangle.ideal_plane(points)
-    and @edges.size == side.corners.size
+  @plane.value() == patch.triangle.ideal_plane(points)
+    and @edges.size == patch.corners.size
     and every at, edge in @edges {
       edge.start.is_among(points)
-        and edge.start.number == side.edge(at).start + 1
+        and edge.start.number == patch.edge(at).start + 1
         and edge.end.is_among(points)
-        and edge.end.number == side.edge(at).end + 1
-        and owners.get(side.edge(at).reversed()) is some(across)
-        and edge.neighbor == across.side
+        and edge.end.number == patch.edge(at).end + 1
+        and owners.get(patch.edge(at).reversed()) is some(across)
+        and edge.neighbor == across.patch
     }
 }
 
-proof fn face_is_sound(face: Face, side: Side, points: [Point], owners: Map<mesh.Edge, Owner>) {
-  require side.is_sound(points), face.is_made_from(side, points, owners)
+proof fn face_is_sound(face: Face, patch: Patch, points: [Point], owners: Map<mesh.Edge, Owner>) {
+  require patch.is_sound(points), face.is_made_from(patch, points, owners)
 
   claim face.touches_outside_of(points)
   claim face.is_closed()
@@ -54,21 +54,21 @@ proof fn face_is_sound(face: Face, side: Side, points: [Point], owners: Map<mesh
 
 proof fn edges_are_shared(
   faces: [Face],
-  sides: [Side],
+  patches: [Patch],
   points: [Point],
   owners: Map<mesh.Edge, Owner>,
   position: Size,
 ) {
-  require faces.size == sides.size, position < faces.size, are_owners(owners, sides)
-  require every at, face in faces { face.is_made_from(sides[at], points, owners) }
+  require faces.size == patches.size, position < faces.size, are_owners(owners, patches)
+  require every at, face in faces { face.is_made_from(patches[at], points, owners) }
 
   claim every edge in faces[position].edges { edge.is_shared(faces) }
 }
 
-// The side's first `count` edges are listed as its own.
-spec fn Side.is_listed(self, position: Size, count: Size, owners: Map<mesh.Edge, Owner>) -> Bool {
+// The patch's first `count` edges are listed as its own.
+spec fn Patch.is_listed(self, position: Size, count: Size, owners: Map<mesh.Edge, Owner>) -> Bool {
   count <= @corners.size
-    and every at in 0..count { owners.get(@edge(at)) == Owner { side: position, at } }
+    and every at in 0..count { owners.get(@edge(at)) == Owner { patch: position, at } }
 }
 
 pub proof fn ends_are_in_plane(face: Face, points: [Point]) {

@@ -1,7 +1,7 @@
 part of ideal
 
 // A direction can't get across a plane by leaning from the axis less than the plane does.
-pub proof fn stays_on_its_side(
+pub proof fn stays_clear_of_plane(
   direction: Vector,
   axis: Vector,
   normal: Vector,
@@ -127,29 +127,29 @@ proof fn plucker_identity(u: Vector, a: Vector, b: Vector, c: Vector, d: Vector)
     == u.cross(a).dot(c) * u.cross(b).dot(d) - u.cross(a).dot(d) * u.cross(b).dot(c)
 }
 
-// Two planes meet along the line from a to b. If one point of `top` that's below `side` is left of
-// that line, then none that's below or in `side` is right of it.
-pub proof fn inner_side_is_left(
+// Two planes meet along the line from a to b. If one point of `top` that's below `wall` is left of
+// that line, then none that's below or in `wall` is right of it.
+pub proof fn inside_is_left(
   top: Plane,
-  side: Plane,
+  wall: Plane,
   a: Vector,
   b: Vector,
   known: Vector,
   point: Vector,
 ) {
   require top.height(a) == 0, top.height(b) == 0, top.height(known) == 0, top.height(point) == 0
-  require side.height(a) == 0, side.height(b) == 0, side.height(known) < 0, side.height(point) <= 0
+  require wall.height(a) == 0, wall.height(b) == 0, wall.height(known) < 0, wall.height(point) <= 0
   require top.normal.dot(plane_through(a, b, known).normal) > 0
 
   claim top.normal.dot(plane_through(a, b, point).normal) >= 0
 
-  (n, m) = (top.normal, side.normal)
+  (n, m) = (top.normal, wall.normal)
   (u, w, q) = (b.minus(a), known.minus(a), point.minus(a))
   prove n.dot(u) == 0 and n.dot(w) == 0 and n.dot(q) == 0
   prove m.dot(u) == 0 and m.dot(w) < 0 and m.dot(q) <= 0
   cramers_rule(n, m, u, w, q)
 
-  // So in the top plane, being left of the line is in proportion to being below the side.
+  // So in the top plane, being left of the line is in proportion to being below the wall.
   prove n.dot(u.cross(q)) * m.dot(w) == n.dot(u.cross(w)) * m.dot(q)
   prove n.dot(u.cross(q)) >= 0
 }
