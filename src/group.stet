@@ -44,12 +44,12 @@ pub fn gather(item: Product, poses: [Pose], rock: Rock) -> List<Group> {
   groups
 }
 
-pub spec fn lean_of(start: Face, face: Face) -> ideal.Arc {
+pub spec fn ideal_lean(start: Face, face: Face) -> ideal.Arc {
   start.plane.normal.value().arc_to(face.plane.normal.value())
 }
 
 pub fn lean(start: Face, face: Face) -> Arc {
-  claim result.value() == lean_of(start, face)
+  claim result.value() == ideal_lean(start, face)
 
   arc.between(start.plane.normal, face.plane.normal)
 }

@@ -1,4 +1,7 @@
 // Vectors as a textbook has them, for claims to use. None of this is built into the program.
+//
+// In other modules, a spec function that's named `ideal_x` says what the function `x` should
+// return.
 part proofs/ideal, proofs/arcs, proofs/nearest, proofs/sums
 
 pub spec data Vector { x: Int, y: Int, z: Int }

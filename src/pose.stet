@@ -28,7 +28,7 @@ pub spec fn inset(face: Face, edge: Edge, center: Point) -> Int {
 }
 
 // The angle between the face's normal and the plane through the edge and the center.
-pub spec fn tipping_slope(face: Face, edge: Edge, center: Point) -> ideal.Angle {
+pub spec fn ideal_tipping_slope(face: Face, edge: Edge, center: Point) -> ideal.Angle {
   opaque
 
   face.plane.normal.value().angle_to_plane(pivot_normal(edge, center))
@@ -45,7 +45,7 @@ pub proof fn tipping_slope_is_reached(face: Face, edge: Edge, center: Point) {
   require face.plane.value().height(center.value()) < 0, inset(face, edge, center) > 0
 
   claim any gravity: ideal.Vector {
-    gravity.is_within(tipping_slope(face, edge, center), face.plane.normal.value())
+    gravity.is_within(ideal_tipping_slope(face, edge, center), face.plane.normal.value())
       and gravity.dot(pivot_normal(edge, center)) == 0
   }
 
@@ -84,20 +84,22 @@ pub fn on(face: Face, center: Point) -> Pose {
 // once each and in the face's order.
 pub spec fn is_weakest(tipping: Tipping, face: Face, center: Point) -> Bool {
   slope = tipping.slope.value()
-  (any edge in face.edges { tipping_slope(face, edge, center) == slope })
-    and (every edge in face.edges { not tipping_slope(face, edge, center).is_below(slope) })
+  (any edge in face.edges { ideal_tipping_slope(face, edge, center) == slope })
+    and (every edge in face.edges { not ideal_tipping_slope(face, edge, center).is_below(slope) })
     and tipping.edges == ties(face, face.edges, center, slope)
 }
 
 pub spec fn ties(face: Face, edges: [Edge], center: Point, slope: ideal.Angle) -> [Edge] {
-  edges.filter(edge => not slope.is_below(tipping_slope(face, edge, center)))
+  edges.filter(edge => not slope.is_below(ideal_tipping_slope(face, edge, center)))
 }
 
 fn find_weakest(face: Face, center: Point) -> Tipping {
   claim is_weakest(result, face, center) and result.edges.size > 0
 
-  slopes = face.edges.map(edge => slope_over(face, edge, center))
-  prove every at, edge in face.edges { slopes[at].value() == tipping_slope(face, edge, center) }
+  slopes = face.edges.map(edge => tipping_slope(face, edge, center))
+  prove every at, edge in face.edges {
+    slopes[at].value() == ideal_tipping_slope(face, edge, center)
+  }
 
   slope = angle.smallest(slopes)
   var edges = List<Edge>()
@@ -123,8 +125,8 @@ fn inset_sign(face: Face, edge: Edge, center: Point) -> Int {
   face.plane.normal.dot(pivot_plane(edge, center).normal).sign()
 }
 
-pub fn slope_over(face: Face, edge: Edge, center: Point) -> Angle {
-  claim result.value() == tipping_slope(face, edge, center)
+pub fn tipping_slope(face: Face, edge: Edge, center: Point) -> Angle {
+  claim result.value() == ideal_tipping_slope(face, edge, center)
 
   (down, pivot) = (face.plane.normal, pivot_plane(edge, center).normal)
   opposite = down.dot(pivot)

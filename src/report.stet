@@ -100,8 +100,8 @@ spec fn ending(item: Product, slopes: [Slope], rock: Rock?, margin: Margin?) -> 
 // are none, that line comes straight after the slopes.
 spec fn side_ending(found: SideSurvey, judged: [JudgedSlope], margin: Margin?) -> [u8] {
   approved = names_where("S", found.sides, side => side.is_approved(judged))
-  if found.sides.any(side => side.deserves_warning(judged)) {
-    warned = names_where("S", found.sides, side => side.deserves_warning(judged))
+  if found.sides.any(side => side.ideal_has_little_to_spare(judged)) {
+    warned = names_where("S", found.sides, side => side.ideal_has_little_to_spare(judged))
     "\nLittle to spare for rocking: " + warned + "\n" + last_line(approved)
   } else {
     slope_table(margin, "Sides that survive", found.verdict(judged).survivors) + last_line(approved)

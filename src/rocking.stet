@@ -15,7 +15,7 @@ pub data Rocking { rocks_by: Arc, reach: Arc, edges: List<Edge> }
 
 // The smallest arc, seen from the center, between straight down on the starting face and a point on
 // the edge.
-pub spec fn edge_reach(start: Face, edge: Edge, center: Point) -> ideal.Arc {
+pub spec fn ideal_edge_reach(start: Face, edge: Edge, center: Point) -> ideal.Arc {
   opaque
 
   start.plane.normal.value().arc_to_segment(way_to(edge.start, center), way_to(edge.end, center))
@@ -26,7 +26,7 @@ pub spec fn way_to(corner: Corner, center: Point) -> ideal.Vector {
 }
 
 // The members' edges that border another face, which go around any hole in the group too.
-pub spec fn rim_of(faces: [Face], members: [Size]) -> [Edge] {
+pub spec fn ideal_rim(faces: [Face], members: [Size]) -> [Edge] {
   members.flat_map(at => edges_at(faces, at)).filter(edge => not members.has(edge.neighbor))
 }
 
@@ -40,20 +40,20 @@ pub spec fn Rocking.is_measure_of(self, item: Product, start: Size, members: [Si
   opaque
 
   if start >= item.faces.size or any at in members { at >= item.faces.size } { return false }
-  (base, edges) = (item.faces[start], rim_of(item.faces, members))
-  (any at in members { group.lean_of(base, item.faces[at]) == @rocks_by.value() })
+  (base, edges) = (item.faces[start], ideal_rim(item.faces, members))
+  (any at in members { group.ideal_lean(base, item.faces[at]) == @rocks_by.value() })
     and (every at in members {
-      not @rocks_by.value().is_below(group.lean_of(base, item.faces[at]))
+      not @rocks_by.value().is_below(group.ideal_lean(base, item.faces[at]))
     })
-    and (any edge in edges { edge_reach(base, edge, item.center) == @reach.value() })
+    and (any edge in edges { ideal_edge_reach(base, edge, item.center) == @reach.value() })
     and (every edge in edges {
-      not edge_reach(base, edge, item.center).is_below(@reach.value())
+      not ideal_edge_reach(base, edge, item.center).is_below(@reach.value())
     })
     and @edges == ties(base, edges, item.center, @reach.value())
 }
 
 spec fn ties(start: Face, edges: [Edge], center: Point, reach: ideal.Arc) -> [Edge] {
-  edges.filter(edge => not reach.is_below(edge_reach(start, edge, center)))
+  edges.filter(edge => not reach.is_below(ideal_edge_reach(start, edge, center)))
 }
 
 pub fn measure(item: Product, members: Group) -> Rocking {
@@ -62,12 +62,15 @@ pub fn measure(item: Product, members: Group) -> Rocking {
   start = item.faces[members.start]
   leans = members.faces.map(at => group.lean(start, item.faces[at]))
   prove every i, at in members.faces {
-    at < item.faces.size and leans[i].value() == group.lean_of(start, item.faces[at])
+    at < item.faces.size and leans[i].value() == group.ideal_lean(start, item.faces[at])
   }
 
   edges = rim(item.faces, members.faces)
-  reaches = List.filled_by(edges.size, at => reach_of(start, edges[at], item.center))
-  prove every at, edge in edges { reaches[at].value() == edge_reach(start, edge, item.center) }
+  reaches = List.filled_by(edges.size, at => edge_reach(start, edges[at], item.center))
+  prove every at, edge in edges {
+    reaches[at].value() == ideal_edge_reach(start, edge, item.center)
+  }
+
   reach = arc.smallest(reaches)
   var tied = List<Edge>()
   for at, edge in edges {
@@ -80,7 +83,7 @@ pub fn measure(item: Product, members: Group) -> Rocking {
 }
 
 fn rim(faces: [Face], members: [Size]) -> List<Edge> {
-  claim result == rim_of(faces, members)
+  claim result == ideal_rim(faces, members)
 
   inside = Set.of(members)
   var edges = List<Edge>()
@@ -94,12 +97,12 @@ fn rim(faces: [Face], members: [Size]) -> List<Edge> {
 }
 
 // A rim can have dents, so the nearest point of an edge's line may be past the edge's end.
-fn reach_of(start: Face, edge: Edge, center: Point) -> Arc {
-  claim result.value() == edge_reach(start, edge, center)
+fn edge_reach(start: Face, edge: Edge, center: Point) -> Arc {
+  claim result.value() == ideal_edge_reach(start, edge, center)
 
   (down, a, b) = (start.plane.normal, center.to(edge.start.point), center.to(edge.end.point))
   prove pose.pivot_normal(edge, center) == a.value().cross(b.value())
-  if falls_between(down, a, b) { return arc.of(pose.slope_over(start, edge, center)) }
+  if falls_between(down, a, b) { return arc.of(pose.tipping_slope(start, edge, center)) }
   (to_a, to_b) = (arc.between(down, a), arc.between(down, b))
   if to_b.is_below(to_a) { to_b } else { to_a }
 }
@@ -112,25 +115,26 @@ fn falls_between(down: Vector, a: Vector, b: Vector) -> Bool {
     and down_b.mul(a.length_squared()).compare(down_a.mul(a_b)) > 0
 }
 
-pub spec fn Rocking.holds(self, slope: ideal.Angle) -> Bool {
+// The slope and what the group rocks by come to less than its reach.
+pub spec fn Rocking.ideal_survives(self, slope: ideal.Angle) -> Bool {
   @rocks_by.value().is_acute()
     and ideal.sum_is_below(slope.arc(), @rocks_by.value(), @reach.value())
 }
 
-pub fn Rocking.tips_above(self, slope: Angle) -> Bool {
-  claim result == @holds(slope.value())
+pub fn Rocking.survives(self, slope: Angle) -> Bool {
+  claim result == @ideal_survives(slope.value())
 
   arc.compare_sum(arc.of(slope), @rocks_by, @reach) < 0
 }
 
 // The slope is at least what the group tips at less what it rocks by, which is its reach less twice
 // what it rocks by.
-pub spec fn Rocking.is_close_at(self, slope: ideal.Angle) -> Bool {
+pub spec fn Rocking.ideal_has_little_to_spare(self, slope: ideal.Angle) -> Bool {
   not ideal.sum_is_below(slope.arc(), @rocks_by.value().doubled(), @reach.value())
 }
 
 pub fn Rocking.has_little_to_spare(self, slope: Angle) -> Bool {
-  claim result == @is_close_at(slope.value())
+  claim result == @ideal_has_little_to_spare(slope.value())
 
   arc.compare_sum(arc.of(slope), @rocks_by.doubled(), @reach) >= 0
 }

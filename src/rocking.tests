@@ -28,14 +28,14 @@ fn ramp(end: Int, x: Int, z: Int, unit: Int = 1) -> Rocking {
 test "a group that tips at exactly 45° shows that, and doesn't tip above it" {
   rocking = ramp(50, 120, -90)
   expect rocking.describe() == "rocks by 8.14, tips at 45.00 over 7-3"
-  expect not rocking.tips_above(rounding.angle_of(45))
-  expect rocking.tips_above(rounding.angle_of(44.999999999))
+  expect not rocking.survives(rounding.angle_of(45))
+  expect rocking.survives(rounding.angle_of(44.999999999))
 }
 
 test "one unit in 10^18 decides it" {
   unit = 10.pow(16) / 2
   expect ramp(50 * unit, 120 * unit - 1, -90 * unit, unit).floor_tipping_degrees() == 44.99
-  expect ramp(50 * unit, 120 * unit + 1, -90 * unit, unit).tips_above(rounding.angle_of(45))
+  expect ramp(50 * unit, 120 * unit + 1, -90 * unit, unit).survives(rounding.angle_of(45))
 }
 
 // The tangent of 5° is 0.0874886635259240052.

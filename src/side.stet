@@ -35,12 +35,12 @@ pub spec fn Side.is_sound(self, item: Product, poses: [Pose]) -> Bool {
       and (any start in @faces {
         group.is_stable(poses, start) and together.is_measure_of(item, start, @faces)
       })
-      and every at in @faces { at < poses.size and is_improved(poses[at], together) }
+      and every at in @faces { at < poses.size and ideal_improves_on(together, poses[at]) }
   }
 }
 
-spec fn is_improved(standing: Pose, together: Rocking) -> Bool {
-  if standing is :stable(alone) { together.holds(alone.slope.value()) } else { true }
+spec fn ideal_improves_on(together: Rocking, standing: Pose) -> Bool {
+  if standing is :stable(alone) { together.ideal_survives(alone.slope.value()) } else { true }
 }
 
 // Returns the sides in order of their first faces. Each pose is at the same position as its face.
@@ -103,10 +103,10 @@ fn sides_of(members: Group, item: Product, poses: [Pose]) -> List<Side> {
 }
 
 fn improves_on(together: Rocking, standing: Pose) -> Bool {
-  claim result == is_improved(standing, together)
+  claim result == ideal_improves_on(together, standing)
 
   :stable(alone) = standing else return true
-  together.tips_above(alone.slope)
+  together.survives(alone.slope)
 }
 
 pub fn Side.tipping_edges(self) -> [Edge] {
@@ -130,39 +130,40 @@ pub fn Side.ceil_rocking_degrees(self) -> Hundredths {
   }
 }
 
-pub spec fn Side.tips_above(self, slope: ideal.Angle) -> Bool {
+pub spec fn Side.ideal_survives(self, slope: ideal.Angle) -> Bool {
   match @stance {
     :still(tipping) => slope.is_below(tipping.slope.value())
-    :rocking(together) => together.holds(slope)
+    :rocking(together) => together.ideal_survives(slope)
   }
 }
 
 pub fn Side.survives(self, slope: JudgedSlope) -> Bool {
-  claim result == @tips_above(slope.angle.value())
+  claim result == @ideal_survives(slope.angle.value())
 
   match @stance {
     :still(tipping) => slope.angle.is_below(tipping.slope)
-    :rocking(together) => together.tips_above(slope.angle)
+    :rocking(together) => together.survives(slope.angle)
   }
 }
 
 // With no slopes nothing has been checked, so nothing is approved.
 pub fn Side.is_approved(self, slopes: [JudgedSlope]) -> Bool {
-  claim result == (slopes.size > 0 and every slope in slopes { @tips_above(slope.angle.value()) })
+  claim result
+    == (slopes.size > 0 and every slope in slopes { @ideal_survives(slope.angle.value()) })
 
   not slopes.is_empty() and slopes.all(slope => @survives(slope))
 }
 
-pub spec fn Side.deserves_warning(self, slopes: [JudgedSlope]) -> Bool {
+pub spec fn Side.ideal_has_little_to_spare(self, slopes: [JudgedSlope]) -> Bool {
   @stance is :rocking(together)
-    and (every slope in slopes { @tips_above(slope.angle.value()) })
-    and any slope in slopes { together.is_close_at(slope.angle.value()) }
+    and (every slope in slopes { @ideal_survives(slope.angle.value()) })
+    and any slope in slopes { together.ideal_has_little_to_spare(slope.angle.value()) }
 }
 
-// This is a rule of thumb. Between its faces a side can stand on a corner, and lean further than it
-// rocks by.
+// The report warns of such a side, which has to be an approved one. This is a rule of thumb:
+// between its faces a side can stand on a corner, and lean further than it rocks by.
 pub fn Side.has_little_to_spare(self, slopes: [JudgedSlope]) -> Bool {
-  claim result == @deserves_warning(slopes)
+  claim result == @ideal_has_little_to_spare(slopes)
 
   @stance is :rocking(together)
     and slopes.any(slope => together.has_little_to_spare(slope.angle))
@@ -183,7 +184,7 @@ pub proof fn approved_pose_has_an_approved_side(
 
   claim if side.is_approved(slopes) returns is_approved { is_approved }
 
-  prove every slope in slopes { side.tips_above(slope.angle.value()) } by {
+  prove every slope in slopes { side.ideal_survives(slope.angle.value()) } by {
     outlasts_its_pose(item, poses, side, at, slope)
   }
 }
@@ -217,7 +218,7 @@ pub proof fn approved_side_holds_the_plumb_line(
     :rocking(_) => any start in side.faces { is_inside_rim(gravity, item, side.faces, start) }
   }
 
-  prove side.is_sound(item, poses) and side.tips_above(slope.angle.value())
+  prove side.is_sound(item, poses) and side.ideal_survives(slope.angle.value())
 
   match side.stance {
     :still(tipping) =>
@@ -243,11 +244,13 @@ pub proof fn no_side_survives_a_right_angle(
 ) {
   require side.is_sound(item, poses), slope.angle.value().is_right()
 
-  claim not side.tips_above(slope.angle.value())
+  claim not side.ideal_survives(slope.angle.value())
 
   if side.stance is :rocking(together) {
     prove every start in side.faces {
-      if together.is_measure_of(item, start, side.faces) { not together.holds(slope.angle.value()) }
+      if together.is_measure_of(item, start, side.faces) {
+        not together.ideal_survives(slope.angle.value())
+      }
     } by {
       falls_at_a_right_angle(item, side.faces, start, together, slope)
     }
@@ -266,7 +269,7 @@ pub spec fn is_inside_rim(
 
   start < item.faces.size
     and pose.is_strictly_inside(item.faces[start], item.center)
-    and every edge in rocking.rim_of(item.faces, members) {
+    and every edge in rocking.ideal_rim(item.faces, members) {
       is_short_of(gravity, item.faces[start], edge, item.center)
     }
 }

@@ -154,7 +154,7 @@ fn ModelSide.survives(self, grades: [i8], margin: Turn) -> Bool {
 }
 
 // The slope and the margin come to at least what it tips at less what it rocks by.
-fn ModelSide.is_close_at(self, percent: Int, margin: Turn) -> Bool {
+fn ModelSide.has_little_to_spare(self, percent: Int, margin: Turn) -> Bool {
   @faces.size > 1 and not grade(percent).plus(margin).plus(@rocks_by).is_below(@tips_at)
 }
 
@@ -174,7 +174,8 @@ fn survivors(sides: [ModelSide], grades: [i8], margin: Turn) -> Text {
 
 fn warning(sides: [ModelSide], grades: [i8], margin: Turn) -> Text {
   names = names_where(sides, side => {
-    side.survives(grades, margin) and grades.any(percent => side.is_close_at(percent, margin))
+    side.survives(grades, margin)
+      and grades.any(percent => side.has_little_to_spare(percent, margin))
   })
 
   if names.is_empty() { "" } else { "\nLittle to spare for rocking: {names.join(" ")}\n" }
@@ -185,7 +186,7 @@ pub fn close_grades(item: Product, rock: Int, margin: Int) -> List<i8> {
   poses = item.faces.map(face => pose.on(face, item.center))
   (grades, extra) = (List.filled_by(128, percent => i8(percent)), grade(margin))
   model_sides(item, poses, grade(rock)).filter_map(
-    side => i8.of(grades.partition_point(percent => not side.is_close_at(percent, extra)))
+    side => i8.of(grades.partition_point(percent => not side.has_little_to_spare(percent, extra)))
   )
 }
 

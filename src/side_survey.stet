@@ -43,11 +43,11 @@ pub fn SideSurvey.entries(self) -> List<Entry> {
 pub fn SideSurvey.verdict(self, slopes: [JudgedSlope]) -> Verdict {
   claim result.lists_survivors("S", @sides, slopes, (found, slope) => found.survives(slope))
   claim result.approved == names_where("S", @sides, found => found.is_approved(slopes))
-  claim result.warns_of("S", @sides, found => found.deserves_warning(slopes))
+  claim result.warns_of("S", @sides, found => found.ideal_has_little_to_spare(slopes))
 
   // The proof needs these calls to be made by a `map`, which shows that each of them returned.
   is_warned = @sides.map(found => found.has_little_to_spare(slopes))
-  prove every at, found in @sides { is_warned[at] == found.deserves_warning(slopes) }
+  prove every at, found in @sides { is_warned[at] == found.ideal_has_little_to_spare(slopes) }
   Verdict(
     side_letter,
     @sides,

@@ -4,7 +4,7 @@ proof fn outlasts_its_pose(item: Product, poses: [Pose], side: Side, at: Size, s
   require side.is_sound(item, poses), side.faces.has(at), at < poses.size
   require poses[at] is :stable(alone) and slope.angle.value().is_below(alone.slope.value())
 
-  claim side.tips_above(slope.angle.value())
+  claim side.ideal_survives(slope.angle.value())
 
   if side.stance is :rocking(together) and poses[at] is :stable(tipping) {
     (steep, gentle) = (tipping.slope.value(), slope.angle.value())
@@ -23,7 +23,7 @@ proof fn stays_inside_rim(
   gravity: ideal.Vector,
 ) {
   require start < item.faces.size, pose.is_strictly_inside(item.faces[start], item.center)
-  require together.is_measure_of(item, start, members), together.holds(slope.angle.value())
+  require together.is_measure_of(item, start, members), together.ideal_survives(slope.angle.value())
   require members.has(at), at < item.faces.size
   require gravity.is_within(slope.angle.value(), item.faces[at].plane.normal.value())
 
@@ -40,7 +40,7 @@ proof fn stays_inside_rim(
     together.reach.value(),
   )
   prove every face in item.faces { is_clear(face, item.center) } by { stands_clear(item, face) }
-  prove every edge in rocking.rim_of(item.faces, members) {
+  prove every edge in rocking.ideal_rim(item.faces, members) {
     is_short_of(gravity, base, edge, item.center)
   } by {
     prove any face in item.faces { face.edges.has(edge) }
@@ -59,14 +59,14 @@ proof fn falls_at_a_right_angle(
 ) {
   require together.is_measure_of(item, start, members), slope.angle.value().is_right()
 
-  claim not together.holds(slope.angle.value())
+  claim not together.ideal_survives(slope.angle.value())
 
-  rim = rocking.rim_of(item.faces, members)
+  rim = rocking.ideal_rim(item.faces, members)
   prove rim.size > 0
   edge = rim[0]
   prove any at in members { item.faces[at].edges.has(edge) }
   prove every at in members {
-    if item.faces[at].edges.has(edge) { not together.holds(slope.angle.value()) }
+    if item.faces[at].edges.has(edge) { not together.ideal_survives(slope.angle.value()) }
   } by {
     (base, face) = (item.faces[start], item.faces[at])
     stands_clear(item, base)
@@ -133,7 +133,7 @@ proof fn stays_short_of(
 
   require down.length_squared() > 0, is_apart(edge, center), reach.is_valid()
   require down.arc_to(gravity).is_valid(), down.arc_to(gravity).is_below(reach)
-  require not rocking.edge_reach(start, edge, center).is_below(reach)
+  require not rocking.ideal_edge_reach(start, edge, center).is_below(reach)
 
   claim is_short_of(gravity, start, edge, center)
 
