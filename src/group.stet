@@ -5,7 +5,7 @@ import ./hull { Face }
 import ./ideal
 import ./pose { Pose }
 import ./product { Product }
-import ./rock { Rock }
+import ./rock_limit { RockLimit }
 import ./space { Point, Vector }
 
 // Faces are given by their positions in the hull. They're in order, and include the starting one.
@@ -26,19 +26,19 @@ pub spec fn Group.is_sound(self, poses: [Pose]) -> Bool {
 }
 
 // Each pose is at the same position as its face.
-pub fn gather(item: Product, poses: [Pose], rock: Rock) -> List<Group> {
+pub fn gather(item: Product, poses: [Pose], limit: RockLimit) -> List<Group> {
   require poses.size == item.faces.size
 
   claim every at in 0..poses.size { Int(is_stable(poses, at)) <= count_with(result, at) <= 1 }
   claim every group in result { group.is_sound(poses) }
 
   var groups = List<Group>(), taken = List.filled(item.faces.size, false)
-  heights = stable_heights(item, poses)
-  for i, height in heights {
+  ranks = starting_order(item, poses)
+  for i, rank in ranks {
     invariant every at in 0..poses.size { count_with(groups, at) == Int(taken[at]) }
-    invariant every done in heights[..i] { taken[done.at] }
+    invariant every done in ranks[..i] { taken[done.at] }
 
-    if not taken[height.at] { groups.push(grow(item.faces, height.at, rock, edit taken)) }
+    if not taken[rank.at] { groups.push(grow(item.faces, rank.at, limit, edit taken)) }
   }
 
   groups
@@ -54,7 +54,7 @@ pub fn lean(start: Face, face: Face) -> Arc {
   arc.between(start.plane.normal, face.plane.normal)
 }
 
-fn grow(faces: [Face], start: Size, rock: Rock, edit taken: List<Bool>) -> Group {
+fn grow(faces: [Face], start: Size, limit: RockLimit, edit taken: List<Bool>) -> Group {
   require start < taken.size, not taken[start]
 
   claim result.start == start and result.faces.has(start)
@@ -66,7 +66,7 @@ fn grow(faces: [Face], start: Size, rock: Rock, edit taken: List<Bool>) -> Group
     invariant members.has(start) and are_newly_taken(members, old taken, taken)
 
     for edge in faces[members[visited]].edges {
-      if not taken[edge.neighbor] and rock.allows(lean(faces[start], faces[edge.neighbor])) {
+      if not taken[edge.neighbor] and limit.allows(lean(faces[start], faces[edge.neighbor])) {
         taken[edge.neighbor] = true
         members.push(edge.neighbor)
       }
@@ -84,20 +84,20 @@ spec fn are_newly_taken(members: [Size], before: [Bool], after: [Bool]) -> Bool 
     and every at in 0..after.size { members.count_of(at) == Int(after[at]) - Int(before[at]) }
 }
 
-// The square of the center's height above the face at one position, as a fraction. `down` is the
-// face's normal, and the square of its length is `bottom`.
-type Height { at: Size, top: Integer, bottom: Integer, down: read Vector }
+// What decides when the pose at one position starts a group. The square of the center's height is
+// `top / bottom`. `down` is the face's normal, and the square of its length is `bottom`.
+type Rank { at: Size, top: Integer, bottom: Integer, down: read Vector }
 
-fn Height.new(at: Size, face: Face, center: Point) -> Height {
+fn Rank.new(at: Size, face: Face, center: Point) -> Rank {
   scaled = face.plane.height(center)
   down = face.plane.normal
-  Height { at, top: scaled.mul(scaled), bottom: down.length_squared(), down }
+  Rank { at, top: scaled.mul(scaled), bottom: down.length_squared(), down }
 }
 
-// The lower goes first. A tie goes by the point of each face that's straight below the center: the
-// least x, then y, then z. Those points are equally far from the center, so they're in the same
-// order as the normals would be at a length of 1. No two faces have the same one.
-fn Height.goes_before(self, other: Height) -> Bool {
+// The lower center goes first. A tie goes by the point of each face that's straight below the
+// center: the least x, then y, then z. Those points are equally far from the center, so they're in
+// the same order as the normals would be at a length of 1. No two faces have the same one.
+fn Rank.goes_before(self, other: Rank) -> Bool {
   by_height = @top.mul(other.bottom).compare(other.top.mul(@bottom))
   if by_height != 0 { return by_height < 0 }
 
@@ -114,27 +114,27 @@ fn compare_parts(a: Integer, a_bottom: Integer, b: Integer, b_bottom: Integer) -
   arc.signed_square(a).mul(b_bottom).compare(arc.signed_square(b).mul(a_bottom))
 }
 
-// Returns the poses in the order that they start groups.
-fn stable_heights(item: Product, poses: [Pose]) -> List<Height> {
-  claim every height in result { is_stable(poses, height.at) }
+// Returns the stable poses in the order that they start groups.
+fn starting_order(item: Product, poses: [Pose]) -> List<Rank> {
+  claim every rank in result { is_stable(poses, rank.at) }
   claim every at in 0..item.faces.size {
     if is_stable(poses, at) {
-      any height in result { height.at == at }
+      any rank in result { rank.at == at }
     }
   }
 
-  var heights = List<Height>()
+  var ranks = List<Rank>()
   for at, face in item.faces {
-    invariant every height in heights { is_stable(poses, height.at) }
+    invariant every rank in ranks { is_stable(poses, rank.at) }
     invariant every done in 0..at {
       if is_stable(poses, done) {
-        any height in heights { height.at == done }
+        any rank in ranks { rank.at == done }
       }
     }
 
-    if poses[at] is :stable(_) { heights.push(Height(at, face, item.center)) }
+    if poses[at] is :stable(_) { ranks.push(Rank(at, face, item.center)) }
   }
 
-  heights.sort_with((a, b) => a.goes_before(b))
-  heights
+  ranks.sort_with((a, b) => a.goes_before(b))
+  ranks
 }

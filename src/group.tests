@@ -5,7 +5,7 @@ import ./shapes { prism }
 fn floor_groups(outline: [(Int, Int)], text: Str) -> Text {
   item = Product(prism(outline, 5000), Point(0, 0, 0))
   poses = item.faces.map(face => pose.on(face, item.center))
-  rock = Rock.read(text) else panic("that's an angle to rock by")
+  rock = RockLimit.read(text) else panic("that's an angle to rock by")
   gather(item, poses, rock)
     .filter(found => item.faces[found.start].plane.normal.z.sign() < 0)
     .map(found => found.faces.map(at => "{item.faces[at].edges[0].start.number}").join(" "))

@@ -3,7 +3,7 @@ import io
 import ./margin { Margin }
 import ./product { BadLine, BadShape }
 import ./report
-import ./rock { Rock }
+import ./rock_limit { RockLimit }
 import ./slope { Slope }
 
 // Lists the faces on which a product can rest, the slope that tips each pose and the face that it
@@ -28,7 +28,7 @@ data Options {
   file: cli.FileOrDash,  // the product, or - for standard input
   slopes: List<Slope>,   // a belt slope in degrees (12.5) or as a grade (20%)
   margin: Margin?,       // added to each slope, from 0° to 45°, or from 0% to 100%
-  rock: Rock?,           // how far it may rock on one side, written like a slope, from 0° to 10°
+  rock: RockLimit?,      // how far it may rock on one side, written like a slope, from 0° to 10°
 }
 
 Options is cli.Cli {

@@ -3,11 +3,16 @@ import unicode
 import ./conveyor { JudgedSlope, judged_slopes }
 import ./margin { Margin }
 import ./product { Product }
-import ./rock { Rock }
+import ./rock_limit { RockLimit }
 import ./slope { Slope }
 import ./survey { Entry, Findings, Row, SideSurvey, Survey, Verdict, names_where }
 
-pub fn write(item: Product, slopes: [Slope], rock: Rock? = none, margin: Margin? = none) -> Text {
+pub fn write(
+  item: Product,
+  slopes: [Slope],
+  rock: RockLimit? = none,
+  margin: Margin? = none,
+) -> Text {
   claim result.starts_with(opening(item, rock))
   claim if slopes.size > 0 { result.ends_with(ending(item, slopes, rock, margin)) }
 
@@ -80,14 +85,14 @@ fn section(title: Str, take headings: Row, take rows: List<Row>) -> Text {
 
 // These are the tables of faces and sides. They're made without the margin, so it can't change
 // them.
-spec fn opening(item: Product, rock: Rock?) -> [u8] {
+spec fn opening(item: Product, rock: RockLimit?) -> [u8] {
   faces = face_tables(Survey(item).findings())
   limit = rock else return faces
   faces + "\n" + side_table(SideSurvey(item, Survey(item), limit))
 }
 
 // The last line names just the poses or sides that are approved, with the margin.
-spec fn ending(item: Product, slopes: [Slope], rock: Rock?, margin: Margin?) -> [u8] {
+spec fn ending(item: Product, slopes: [Slope], rock: RockLimit?, margin: Margin?) -> [u8] {
   (poses, judged) = (Survey(item), judged_slopes(slopes, margin))
   if rock is some(limit) {
     return side_ending(SideSurvey(item, poses, limit), judged, margin)

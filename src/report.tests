@@ -194,7 +194,7 @@ type RockGrade = Int where 0 <= it <= 17
 
 fn expect_the_model_sides(item: Product, rock: RockGrade, grades: [i8], margin: MarginGrade) {
   faces = without_padding(write(item, []))
-  (slopes, limit) = (slopes_of(grades), Rock.read("{rock}%"))
+  (slopes, limit) = (slopes_of(grades), RockLimit.read("{rock}%"))
   expect without_padding(write(item, slopes, limit))
     == faces + "\n" + side_model.ending(item, rock, grades, none)
   expect without_padding(write(item, slopes, limit, Margin.read("{margin}%")))

@@ -1,4 +1,4 @@
-// How far a group of faces rocks, and what slope tips it.
+// Measures how far a group of faces rocks, and what slope tips it.
 import ./angle { Angle, Hundredths }
 import ./arc { Arc }
 import ./bounds
@@ -56,16 +56,16 @@ spec fn ties(start: Face, edges: [Edge], center: Point, reach: ideal.Arc) -> [Ed
   edges.filter(edge => not reach.is_below(ideal_edge_reach(start, edge, center)))
 }
 
-pub fn measure(item: Product, members: Group) -> Rocking {
-  claim result.is_measure_of(item, members.start, members.faces)
+pub fn measure(item: Product, gathered: Group) -> Rocking {
+  claim result.is_measure_of(item, gathered.start, gathered.faces)
 
-  start = item.faces[members.start]
-  leans = members.faces.map(at => group.lean(start, item.faces[at]))
-  prove every i, at in members.faces {
+  start = item.faces[gathered.start]
+  leans = gathered.faces.map(at => group.lean(start, item.faces[at]))
+  prove every i, at in gathered.faces {
     at < item.faces.size and leans[i].value() == group.ideal_lean(start, item.faces[at])
   }
 
-  edges = rim(item.faces, members.faces)
+  edges = rim(item.faces, gathered.faces)
   reaches = List.filled_by(edges.size, at => edge_reach(start, edges[at], item.center))
   prove every at, edge in edges {
     reaches[at].value() == ideal_edge_reach(start, edge, item.center)

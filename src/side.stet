@@ -9,7 +9,7 @@ import ./hull { Edge, Face }
 import ./ideal
 import ./pose { Pose, Tipping }
 import ./product { Product }
-import ./rock { Rock }
+import ./rock_limit { RockLimit }
 import ./rocking { Rocking }
 import ./rounding
 import ./space { Point }
@@ -44,7 +44,7 @@ spec fn ideal_improves_on(together: Rocking, standing: Pose) -> Bool {
 }
 
 // Returns the sides in order of their first faces. Each pose is at the same position as its face.
-pub fn find(item: Product, poses: [Pose], limit: Rock) -> List<Side> {
+pub fn find(item: Product, poses: [Pose], limit: RockLimit) -> List<Side> {
   // Every stable pose is in exactly one side, and no face is in two.
   claim every at in 0..poses.size {
     Int(group.is_stable(poses, at)) <= count_with(result, at) <= 1
@@ -54,12 +54,12 @@ pub fn find(item: Product, poses: [Pose], limit: Rock) -> List<Side> {
 
   groups = group.gather(item, poses, limit)
   var sides = List<Side>()
-  for i, members in groups {
+  for i, gathered in groups {
     invariant every at in 0..poses.size {
       covers(sides, at, poses, group.count_with(groups[..i], at))
     }
 
-    sides.append(sides_of(members, item, poses))
+    sides.append(sides_of(gathered, item, poses))
   }
 
   sides.sort_by_int(side => side.faces[0])
@@ -75,25 +75,25 @@ spec fn covers(sides: [Side], at: Size, poses: [Pose], count: Int) -> Bool {
   }
 }
 
-fn sides_of(members: Group, item: Product, poses: [Pose]) -> List<Side> {
-  proved require members.is_sound(poses)
+fn sides_of(gathered: Group, item: Product, poses: [Pose]) -> List<Side> {
+  proved require gathered.is_sound(poses)
 
   claim every side in result { side.is_sound(item, poses) }
-  claim every at in 0..poses.size { covers(result, at, poses, Int(members.faces.has(at))) }
+  claim every at in 0..poses.size { covers(result, at, poses, Int(gathered.faces.has(at))) }
 
   // A group of one face tips just as that face does, so there's no need to measure it.
-  if members.faces.size > 1 {
-    together = rocking.measure(item, members)
-    if members.faces.all(at => improves_on(together, poses[at])) {
-      return [Side { faces: members.faces, stance: :rocking(together) }]
+  if gathered.faces.size > 1 {
+    together = rocking.measure(item, gathered)
+    if gathered.faces.all(at => improves_on(together, poses[at])) {
+      return [Side { faces: gathered.faces, stance: :rocking(together) }]
     }
   }
 
   var sides = List<Side>()
-  for i, at in members.faces {
+  for i, at in gathered.faces {
     invariant every side in sides { side.is_sound(item, poses) }
     invariant every face in 0..poses.size {
-      covers(sides, face, poses, members.faces[..i].count_of(face))
+      covers(sides, face, poses, gathered.faces[..i].count_of(face))
     }
 
     if poses[at] is :stable(tipping) { sides.push(Side { faces: [at], stance: :still(tipping) }) }
@@ -174,7 +174,7 @@ pub fn Side.has_little_to_spare(self, slopes: [JudgedSlope]) -> Bool {
 pub proof fn approved_pose_has_an_approved_side(
   item: Product,
   poses: [Pose],
-  limit: Rock,
+  limit: RockLimit,
   slopes: [JudgedSlope],
   side: Side,
   at: Size,
@@ -195,7 +195,7 @@ pub proof fn approved_pose_has_an_approved_side(
 pub proof fn approved_side_holds_the_plumb_line(
   item: Product,
   poses: [Pose],
-  limit: Rock,
+  limit: RockLimit,
   slopes: [JudgedSlope],
   side: Side,
   slope: JudgedSlope,

@@ -6,7 +6,7 @@ import ./space { Point, Vector }
 fn poses_of(item: Product) -> List<Pose> { item.faces.map(face => pose.on(face, item.center)) }
 
 fn sides_at(item: Product, text: Str) -> List<Side> {
-  find(item, poses_of(item), Rock.read(text) else panic("that's an angle to rock by"))
+  find(item, poses_of(item), RockLimit.read(text) else panic("that's an angle to rock by"))
 }
 
 // Alone, the floor tips at exactly 45°, onto a ramp that leans by 8.13°. If the ramp rises by 40,

@@ -14,10 +14,10 @@ spec fn are_owners(owners: [Size?], sides: [Side]) -> Bool {
   }
 }
 
-pub fn SideSurvey.new(item: Product, survey: Survey, rock: Rock) -> SideSurvey {
-  claim result.sides == side.find(item, survey.poses, rock) and result.survey.poses == survey.poses
+pub fn SideSurvey.new(item: Product, survey: Survey, limit: RockLimit) -> SideSurvey {
+  claim result.sides == side.find(item, survey.poses, limit) and result.survey.poses == survey.poses
 
-  sides = side.find(item, survey.poses, rock)
+  sides = side.find(item, survey.poses, limit)
   var owners = List<Size?>.filled(item.faces.size, none)
   for position, found in sides {
     spec before = owners

@@ -5,7 +5,7 @@ import ./conveyor { JudgedSlope }
 import ./hull { Edge, Face }
 import ./pose { Pose, Tipping }
 import ./product { Product }
-import ./rock { Rock }
+import ./rock_limit { RockLimit }
 import ./rounding
 import ./side { Side }
 

@@ -1,17 +1,17 @@
 import ./gradient { Gradient }
 
 fn allows(text: Str, rise: Int, run: Int) -> Bool {
-  rock = Rock.read(text) else panic("that's an angle to rock by")
+  rock = RockLimit.read(text) else panic("that's an angle to rock by")
   rock.allows(arc.of(Gradient(rise, run).angle()))
 }
 
 test "it's written like a slope, from 0° to 10°" {
   for text in ["0", "-0", "0%", "0.000000001", "2°", "10", "1e1", "17.63269807%"] {
-    expect Rock.read(text) is not none
+    expect RockLimit.read(text) is not none
   }
 
   for text in ["", "%", "-1", "-0.000000001%", "10.000000001", "17.632698071%", "1.0000000001"] {
-    expect Rock.read(text) is none
+    expect RockLimit.read(text) is none
   }
 }
 
