@@ -1,4 +1,5 @@
 import ./gradient { Gradient }
+import ./helpers { spread_degrees }
 
 fn is_under(degrees: Degrees, limit: Arc) -> Bool { Bounds(degrees).pass(it => it.is_below(limit)) }
 
@@ -44,9 +45,7 @@ fn expect_sound(degrees: Degrees) {
 
 test "any degrees lie between their bounds" (degrees: Degrees, bits: u64) {
   expect_sound(degrees)
-
-  // Generated amounts lean toward the ends, so this spreads them out.
-  expect_sound(Amount.units(Int((bits *% 0x9e37_79b9_7f4a_7c15) % 90_000_000_000)))
+  expect_sound(spread_degrees(bits))
 }
 
 test "so do the smallest and the largest" { expect_sound(each(0.000000001, 89.999999999)) }

@@ -1,8 +1,6 @@
-import ./angle { Degrees }
 import ./arc
+import ./helpers { are_equal }
 import ./rounding
-
-fn are_equal(a: Angle, b: Angle) -> Bool { not a.is_below(b) and not b.is_below(a) }
 
 test "it's the angles that add, and not the grades" {
   total = sum(of_grade(each(20, -20)), of_grade(5))
@@ -20,19 +18,4 @@ test "a sum agrees with the sum of two arcs" (a: Gradient, b: Gradient) {
   total = sum(a, b)
   excess = arc.compare_sum(arc.of(a.angle()), arc.of(b.angle()), arc.of(total))
   expect excess == 0 or (excess > 0 and total == angle.right())
-}
-
-test "degrees have the angle that they have as a slope" (degrees: Degrees) {
-  if degrees == 30 or degrees == 60 { return }
-  expect are_equal(rounding.gradient_of(degrees).angle(), rounding.angle_of(degrees))
-}
-
-// The tangents, times 10^18 and rounded down, are 1/√3 and √3.
-test "but 30° and 60° are rounded up, and only just" {
-  known: List<(Degrees, Int)> = [(30, 577_350_269_189_625_764), (60, 1_732_050_807_568_877_293)]
-  for (degrees, rise) in known {
-    rounded = rounding.gradient_of(degrees).angle()
-    expect Gradient(rise + 1, 10.pow(18)).angle().is_below(rounded)
-    expect rounded.is_below(Gradient(rise + rise / 10.pow(13), 10.pow(18)).angle())
-  }
 }

@@ -1,12 +1,11 @@
+import ./helpers { limit_of, poses_of }
 import ./shapes { prism }
 
 // The outline starts with the floor, from left to right, and the center is at the origin. Returns
 // the groups on the floor, with each face named by the corner at its left.
 fn floor_groups(outline: [(Int, Int)], text: Str) -> Text {
   item = Product(prism(outline, 5000), Point(0, 0, 0))
-  poses = item.faces.map(face => pose.on(face, item.center))
-  rock = RockLimit.read(text) else panic("that's an angle to rock by")
-  gather(item, poses, rock)
+  gather(item, poses_of(item), limit_of(text))
     .filter(found => item.faces[found.start].plane.normal.z.sign() < 0)
     .map(found => found.faces.map(at => "{item.faces[at].edges[0].start.number}").join(" "))
     .join(", ")

@@ -1,14 +1,9 @@
 import random
 import ./angle { Amount }
 import ./conveyor { JudgedSlope }
+import ./helpers { are_equal, margin_of, slope_of }
 
-fn slope(text: Str) -> Slope { Slope.read(text) else panic("that's a slope") }
-
-fn margin(text: Str) -> Margin { Margin.read(text) else panic("that's a margin") }
-
-fn judged(text: Str, extra: Str) -> Angle { margin(extra).add_to(slope(text)) }
-
-fn are_equal(a: Angle, b: Angle) -> Bool { not a.is_below(b) and not b.is_below(a) }
+fn judged(text: Str, extra: Str) -> Angle { margin_of(extra).add_to(slope_of(text)) }
 
 test "it's written like a slope, from 0° to 45° or from 0% to 100%" {
   for text in ["0", "0%", "0.000000001", "3°", "45", "1e1", "46%", "100%"] {
@@ -21,8 +16,8 @@ test "it's written like a slope, from 0° to 45° or from 0% to 100%" {
 }
 
 test "it's shown as a slope would be, and a slope keeps its own label" {
-  expect "{margin("2.50")} {margin("5%")} {margin("-0")}" == "2.5° 5% 0°"
-  expect JudgedSlope(slope("-20.0%"), margin("3")).label == "-20%"
+  expect "{margin_of("2.50")} {margin_of("5%")} {margin_of("-0")}" == "2.5° 5% 0°"
+  expect JudgedSlope(slope_of("-20.0%"), margin_of("3")).label == "-20%"
 }
 
 test "a sum that can be typed is judged just as that slope is, uphill or down" {
@@ -41,7 +36,7 @@ test "a sum that can be typed is judged just as that slope is, uphill or down" {
   ]
   sign = each("", "-")
   for (text, extra, total) in sums {
-    expect are_equal(judged("{sign}{text}", extra), slope(total).angle())
+    expect are_equal(judged("{sign}{text}", extra), slope_of(total).angle())
   }
 }
 
@@ -62,10 +57,12 @@ test "a sum of 90° or more is a right angle, however it's written" {
 }
 
 test "a margin of 0 changes no slope, and the smallest makes each one steeper" (given: Slope) {
-  for zero in ["0", "0%"] { expect are_equal(margin(zero).add_to(given), given.angle()) }
+  for zero in ["0", "0%"] {
+    expect are_equal(margin_of(zero).add_to(given), given.angle())
+  }
 
   for least in ["0.000000001", "0.000000001%"] {
-    expect given.angle().is_below(margin(least).add_to(given))
+    expect given.angle().is_below(margin_of(least).add_to(given))
   }
 }
 

@@ -1,12 +1,11 @@
+import ./helpers { ends }
 import ./rounding
 import ./shapes { GridPoint, box }
 
 // Stands a product on the rectangle from (0, 0) to (40, 60), whose corners are 1, 3, 4 and 2.
 fn on_base(center: Point) -> Pose { on(hull.build(box(40, 60, 100))[1], center) }
 
-fn names(edges: [Edge]) -> Text {
-  edges.map(edge => "{edge.start.number}-{edge.end.number}").join(" ")
-}
+fn names(edges: [Edge]) -> Text { edges.map(ends).join(" ") }
 
 fn describe(pose: Pose) -> Text {
   match pose {

@@ -1,6 +1,7 @@
 import math { tau }
 import random
 import ./arc
+import ./helpers { ends, limit_of, margin_of, poses_of, slope_of }
 import ./hull { Edge, Face }
 import ./pose { Pose, Tipping }
 import ./rounding
@@ -21,12 +22,10 @@ fn moved(p: Point) -> Point {
 test "the report doesn't depend on the axes, the origin or the unit" (grid: List<GridPoint>) {
   corners = grid.map(spot => spot.point()) + box(2, 2, 2)
   center = Point(1, 1, 1)
-  slopes = ["0", "30", "45", "50%"].map(text => Slope.read(text) else panic("that's a slope"))
+  slopes = ["0", "30", "45", "50%"].map(slope_of)
   expect write(Product(corners.map(moved), moved(center)), slopes)
     == write(Product(corners, center), slopes)
 }
-
-fn ends(edge: Edge) -> Text { "{edge.start.number}-{edge.end.number}" }
 
 // Looks for the other face that has both ends of the edge, and doesn't ask the edge.
 fn landing(faces: [Face], poses: [Pose], from: Size, edge: Edge) -> Text {
@@ -64,7 +63,7 @@ fn model_passes(slope: Slope, margin: Margin?, tipping: Tipping) -> Bool {
 
 // The whole report, with one space between its columns.
 fn model_report(item: Product, slopes: [Slope], margin: Margin?) -> Text {
-  poses = item.faces.map(face => pose.on(face, item.center))
+  poses = poses_of(item)
   var stable = "", balanced = "", unstable = "", approved = ""
   var survivors: List<Text> = List.filled(slopes.size, "")
   for at, face in item.faces {
@@ -114,9 +113,7 @@ fn without_padding(report: Str) -> Text {
   printed
 }
 
-fn slopes_of(grades: [i8]) -> List<Slope> {
-  grades.map(grade => Slope.read("{grade}%") else panic("that's a slope"))
-}
+fn slopes_of(grades: [i8]) -> List<Slope> { grades.map(grade => slope_of("{grade}%")) }
 
 type MarginGrade = Int where 0 <= it <= 100
 
@@ -124,7 +121,7 @@ fn expect_the_model_report(item: Product, grades: [i8], margin: MarginGrade) {
   slopes = slopes_of(grades)
   expect without_padding(write(item, slopes)) == model_report(item, slopes, none)
 
-  extra = Margin.read("{margin}%") else panic("that's a margin")
+  extra = margin_of("{margin}%")
   expect without_padding(write(item, slopes, margin: extra)) == model_report(item, slopes, extra)
 }
 
@@ -194,10 +191,10 @@ type RockGrade = Int where 0 <= it <= 17
 
 fn expect_the_model_sides(item: Product, rock: RockGrade, grades: [i8], margin: MarginGrade) {
   faces = without_padding(write(item, []))
-  (slopes, limit) = (slopes_of(grades), RockLimit.read("{rock}%"))
+  (slopes, limit) = (slopes_of(grades), limit_of("{rock}%"))
   expect without_padding(write(item, slopes, limit))
     == faces + "\n" + side_model.ending(item, rock, grades, none)
-  expect without_padding(write(item, slopes, limit, Margin.read("{margin}%")))
+  expect without_padding(write(item, slopes, limit, margin_of("{margin}%")))
     == faces + "\n" + side_model.ending(item, rock, grades, margin)
 }
 

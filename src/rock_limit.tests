@@ -1,8 +1,8 @@
 import ./gradient { Gradient }
+import ./helpers { limit_of }
 
 fn allows(text: Str, rise: Int, run: Int) -> Bool {
-  rock = RockLimit.read(text) else panic("that's an angle to rock by")
-  rock.allows(arc.of(Gradient(rise, run).angle()))
+  limit_of(text).allows(arc.of(Gradient(rise, run).angle()))
 }
 
 test "it's written like a slope, from 0° to 10°" {

@@ -1,3 +1,4 @@
+import ./helpers { ends }
 import ./rounding
 import ./shapes { dish, prism }
 
@@ -14,7 +15,7 @@ fn measured(corners: [Point], outlines: [List<Int>]) -> Rocking {
 }
 
 fn Rocking.describe(self) -> Text {
-  names = @edges.map(edge => "{edge.start.number}-{edge.end.number}").join(" ")
+  names = @edges.map(ends).join(" ")
   "rocks by {@ceil_rocking_degrees()}, tips at {@floor_tipping_degrees()} over {names}"
 }
 

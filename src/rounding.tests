@@ -1,4 +1,5 @@
 import big { Integer }
+import ./helpers { are_equal, spread_degrees }
 
 test "an exact angle keeps its value, and any other is rounded down" {
   expect floor_degrees(Gradient(0, 7).angle()) == 0
@@ -81,9 +82,7 @@ fn expect_rounded_up(degrees: Degrees) {
 
 test "any degrees are rounded up, by less than 10^-11" (degrees: Degrees, bits: u64) {
   expect_rounded_up(degrees)
-
-  // Generated amounts lean toward the ends, so this spreads them out.
-  expect_rounded_up(Amount.units(Int((bits *% 0x9e37_79b9_7f4a_7c15) % 90_000_000_000)))
+  expect_rounded_up(spread_degrees(bits))
 }
 
 test "so are the degrees next to an exact angle or a right angle" {
@@ -120,4 +119,19 @@ test "degrees agree with the arctangent" (rise: u16, run: u16) {
   exact = F64(rise).atan2(F64(run) + 1.0).to_degrees()
   shown = F64(floor_degrees(Gradient(rise, Int(run) + 1).angle()).units) / 100.0
   expect exact - 0.01 < shown <= exact
+}
+
+test "degrees have the angle that they have as a slope" (degrees: Degrees) {
+  if degrees == 30 or degrees == 60 { return }
+  expect are_equal(gradient_of(degrees).angle(), angle_of(degrees))
+}
+
+// The tangents, times 10^18 and rounded down, are 1/√3 and √3.
+test "but 30° and 60° are rounded up, and only just" {
+  known: List<(Degrees, Int)> = [(30, 577_350_269_189_625_764), (60, 1_732_050_807_568_877_293)]
+  for (degrees, rise) in known {
+    rounded = gradient_of(degrees).angle()
+    expect Gradient(rise + 1, 10.pow(18)).angle().is_below(rounded)
+    expect rounded.is_below(Gradient(rise + rise / 10.pow(13), 10.pow(18)).angle())
+  }
 }

@@ -1,13 +1,9 @@
 import random
+import ./helpers { limit_of, poses_of, without_margin }
 import ./shapes { Unit, prism }
-import ./slope { Slope }
 import ./space { Point, Vector }
 
-fn poses_of(item: Product) -> List<Pose> { item.faces.map(face => pose.on(face, item.center)) }
-
-fn sides_at(item: Product, text: Str) -> List<Side> {
-  find(item, poses_of(item), RockLimit.read(text) else panic("that's an angle to rock by"))
-}
+fn sides_at(item: Product, text: Str) -> List<Side> { find(item, poses_of(item), limit_of(text)) }
 
 // Alone, the floor tips at exactly 45°, onto a ramp that leans by 8.13°. If the ramp rises by 40,
 // the two together reach 53.13°, and so they tip at exactly 45° too.
@@ -50,9 +46,7 @@ fn tilted(down: Vector, toward: Vector, grade: Int) -> Vector {
   }
 }
 
-fn grade_of(percent: Int) -> JudgedSlope {
-  JudgedSlope(Slope.read("{percent}%") else panic("that's a slope"), none)
-}
+fn grade_of(percent: Int) -> JudgedSlope { without_margin("{percent}%") }
 
 fn expect_what_must_hold(item: Product, tenths: Tenths) {
   sides = sides_at(item, "{tenths / 10}.{tenths % 10}")

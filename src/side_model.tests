@@ -2,6 +2,7 @@
 // binary places, and shares no arcs, groups or rims with the code.
 import big { Integer }
 import ./angle { Angle, Hundredths }
+import ./helpers { ends, poses_of }
 import ./hull { Edge, Face }
 import ./pose { Pose }
 import ./product { Product }
@@ -183,7 +184,7 @@ fn warning(sides: [ModelSide], grades: [i8], margin: Turn) -> Text {
 
 // Returns the least whole grade that leaves each side little to spare, if an i8 can hold it.
 pub fn close_grades(item: Product, rock: Int, margin: Int) -> List<i8> {
-  poses = item.faces.map(face => pose.on(face, item.center))
+  poses = poses_of(item)
   (grades, extra) = (List.filled_by(128, percent => i8(percent)), grade(margin))
   model_sides(item, poses, grade(rock)).filter_map(
     side => i8.of(grades.partition_point(percent => not side.has_little_to_spare(percent, extra)))
@@ -192,13 +193,11 @@ pub fn close_grades(item: Product, rock: Int, margin: Int) -> List<i8> {
 
 // Returns the report from "Sides:" on, with one space between its columns. The angles are grades.
 pub fn ending(item: Product, rock: Int, grades: [i8], margin: Int?) -> Text {
-  poses = item.faces.map(face => pose.on(face, item.center))
+  poses = poses_of(item)
   sides = model_sides(item, poses, grade(rock))
   var text = "Sides:\nSide Tips at Rocks by Over edge Falls onto Faces\n"
   for at, side in sides {
-    falls = side.edges.map(
-      edge => "{edge.start.number}-{edge.end.number} {landing(sides, poses, edge.neighbor)}"
-    )
+    falls = side.edges.map(edge => "{ends(edge)} {landing(sides, poses, edge.neighbor)}")
     rocks_by: Hundredths = if side.faces.size == 1 {
       0
     } else {
