@@ -1,20 +1,15 @@
 #!/usr/bin/env python3
 # Runs the built program, $PROGRAM, on products with as many points as a 3D scan has.
 import math
-import os
-import subprocess
+
+from common import GOLDEN_ANGLE, RADIUS, ball, product_file, run
 
 COUNT = 100_000
-RADIUS = 10**12
 
 
-def run(points, *options):
+def summary(points, *options):
     """Checks that the report's faces close up, and returns their number and its last line."""
-    lines = ["center 0 0 0"]
-    lines += ["corner " + " ".join(str(round(RADIUS * c)) for c in point) for point in points]
-    report = subprocess.check_output(
-        [os.environ["PROGRAM"], "-", *options], input="\n".join(lines), encoding="utf-8"
-    ).splitlines()
+    report = run(product_file(points), *options)[0].splitlines()
     faces = list(outlines(report))
     edges = [edge for face in faces for edge in zip(face, face[1:] + face[:1])]
     assert sorted(edges) == sorted((end, start) for start, end in edges)
@@ -32,14 +27,6 @@ def outlines(report):
             yield [int(number) for number in line[column:].split()]
 
 
-def ball():
-    golden_angle = math.pi * (3 - math.sqrt(5))
-    for i in range(COUNT):
-        z = 1 - (2 * i + 1) / COUNT
-        ring = math.sqrt(1 - z * z)
-        yield ring * math.cos(i * golden_angle), ring * math.sin(i * golden_angle), z
-
-
 def drum():
     sides = COUNT // 2
     for i in range(sides):
@@ -54,34 +41,33 @@ def leaning_cone():
 
 
 def barely_domed_cone():
-    golden_angle = math.pi * (3 - math.sqrt(5))
     count = COUNT // 2
     yield 0, 0, -1
     for i in range(count):
         yield math.cos(math.tau * i / count), math.sin(math.tau * i / count), 1
         ring = 0.9 * math.sqrt((i + 0.5) / count)
         rise = 1000 * (1 - ring * ring) / RADIUS
-        yield ring * math.cos(i * golden_angle), ring * math.sin(i * golden_angle), 1 + rise
+        yield ring * math.cos(i * GOLDEN_ANGLE), ring * math.sin(i * GOLDEN_ANGLE), 1 + rise
 
 
 # Every point of the ball is a corner and every face is a triangle. It rolls on any real slope.
-result = run(ball(), "--slope", "1")
+result = summary(ball(COUNT), "--slope", "1")
 assert result == (2 * COUNT - 4, "Approved for this conveyor: none"), result
 
 # Each end of the drum is one face, and it stays put only on those.
-result = run(drum(), "--slope", "1", "--slope", "44.9")
+result = summary(drum(), "--slope", "1", "--slope", "44.9")
 assert result == (COUNT // 2 + 2, "Approved for this conveyor: F2 F4"), result
 
 # Its ends tip at just under 45°, and 5% is 2.862°.
-result = run(drum(), "--slope", "42.13", "--margin", "5%")
+result = summary(drum(), "--slope", "42.13", "--margin", "5%")
 assert result == (COUNT // 2 + 2, "Approved for this conveyor: F2 F4"), result
-result = run(drum(), "--slope", "42.14", "--margin", "5%")
+result = summary(drum(), "--slope", "42.14", "--margin", "5%")
 assert result == (COUNT // 2 + 2, "Approved for this conveyor: none"), result
 
 # The center is beyond a third of the base's edges, and the sides near those are unstable too.
-result = run(leaning_cone(), "--slope", "1")
+result = summary(leaning_cone(), "--slope", "1")
 assert result == (COUNT + 1, "Approved for this conveyor: none"), result
 
 # The lid rises by 1,000 units in 10^12, so it has many faces that are very nearly one.
-faces, verdict = run(barely_domed_cone(), "--slope", "89")
+faces, verdict = summary(barely_domed_cone(), "--slope", "89")
 assert faces > COUNT and verdict == "Approved for this conveyor: none", (faces, verdict)

@@ -2,33 +2,18 @@
 # Runs the built program, $PROGRAM, with --rock on products of 100,000 corners. It may take three
 # times as long as without. That compares processor times, so a slow or busy machine doesn't matter.
 import math
-import os
 import re
-import subprocess
+
+from common import ball, product_file, run
 
 COUNT = 100_000
-RADIUS = 10**12
-
-
-def run(product, *options):
-    before = os.times()
-    report = subprocess.check_output(
-        [os.environ["PROGRAM"], "-", "--slope", "15", *options], input=product, encoding="utf-8"
-    )
-    return report, os.times().children_user - before.children_user
-
-
-def product_file(points):
-    lines = ["center 0 0 0"]
-    lines += ["corner " + " ".join(str(round(RADIUS * c)) for c in point) for point in points]
-    return "\n".join(lines)
 
 
 def approved_sides(points, angle):
     """Checks the time and that each stable pose has one side, and counts the approved sides."""
     product = product_file(points)
-    plain, usual = run(product)
-    report, taken = run(product, "--rock", angle)
+    plain, usual = run(product, "--slope", "15")
+    report, taken = run(product, "--slope", "15", "--rock", angle)
     assert taken < 3 * usual, f"--rock {angle} took {taken:.1f} s, against {usual:.1f} s"
 
     tables, sides = report.split("Belt slopes:")[0].split("Sides:\n")
@@ -40,16 +25,8 @@ def approved_sides(points, angle):
     return report.splitlines()[-1].count("S")
 
 
-def ball():
-    golden_angle = math.pi * (3 - math.sqrt(5))
-    for i in range(COUNT):
-        z = 1 - (2 * i + 1) / COUNT
-        ring = math.sqrt(1 - z * z)
-        yield ring * math.cos(i * golden_angle), ring * math.sin(i * golden_angle), z
-
-
 def bulging_carton():
-    for x, y, z in ball():
+    for x, y, z in ball(COUNT):
         size = (x**20 + y**20 + z**20) ** (1 / 20)
         yield x / size, 0.75 * y / size, 0.5 * z / size
 
@@ -62,13 +39,13 @@ def lens():
 
 
 # At this angle, a ball has tens of thousands of small groups.
-assert approved_sides(ball(), "0.5") == 0
+assert approved_sides(ball(COUNT), "0.5") == 0
 assert approved_sides(bulging_carton(), "2") == 6
 
 # Each half is one side, with 100,000 faces and as many edges on its rim.
 assert approved_sides(lens(), "10") == 2
 
 # They tip at 88.28° and rock by 1.15°, so 88° leaves them little to spare.
-report, _ = run(product_file(lens()), "--rock", "10", "--slope", "88")
+report, _ = run(product_file(lens()), "--slope", "15", "--rock", "10", "--slope", "88")
 ending = "\n\nLittle to spare for rocking: S1 S2\n\nApproved for this conveyor: S1 S2\n"
 assert report.endswith(ending), report[-200:]

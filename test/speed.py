@@ -2,31 +2,15 @@
 # Checks that the built program, $PROGRAM, takes little longer on any shape than on a ball with as
 # many corners. It compares processor times, so a slow or busy machine doesn't matter.
 import math
-import os
 import random
-import subprocess
+
+from common import ball, product_file, run
 
 COUNT = 40_000
-RADIUS = 10**12
 
 
 def seconds(points):
-    lines = ["center 0 0 0"]
-    lines += ["corner " + " ".join(str(round(RADIUS * c)) for c in point) for point in points]
-    before = os.times()
-    subprocess.check_output(
-        [os.environ["PROGRAM"], "-"], input="\n".join(lines), encoding="utf-8", timeout=60
-    )
-    after = os.times()
-    return after.children_user - before.children_user
-
-
-def ball():
-    golden_angle = math.pi * (3 - math.sqrt(5))
-    for i in range(COUNT):
-        z = 1 - (2 * i + 1) / COUNT
-        ring = math.sqrt(1 - z * z)
-        yield ring * math.cos(i * golden_angle), ring * math.sin(i * golden_angle), z
+    return run(product_file(points), timeout=60)[1]
 
 
 def cone_with_a_ridge():
@@ -57,7 +41,7 @@ def cone_with_curves(rng):
     return points
 
 
-limit = 3 * seconds(ball())
+limit = 3 * seconds(ball(COUNT))
 
 
 def expect_quick(name, points):
