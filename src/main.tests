@@ -17,6 +17,53 @@ fn product_file(corners: [Point], center: Point) -> Text {
     + "center {center.x} {center.y} {center.z}\n"
 }
 
+fn expect_report(input: Str, options: Str, report: Str) {
+  with_tool(() => {
+    expect run_command("- {options}", input: input) == CommandResult { stdout: report }
+  })
+}
+
+// The options add this ending to the tables that the product has with just the `base` options.
+fn expect_ending(input: Str, options: Str, ending: Str, base: Str = "") {
+  with_tool(() => {
+    tables = run_command("- {base}", input: input).stdout
+    expect run_command("- {base} {options}", input: input)
+      == CommandResult { stdout: "{tables}\n{ending}" }
+  })
+}
+
+fn expect_bad_product(input: Str, message: Str) {
+  with_tool(() => {
+    expect run_command("- -s 10", input: input)
+      == CommandResult { exit_code: 1, stderr: "rests: {message}\n" }
+  })
+}
+
+// The center is in the middle, and the corners are numbered with z changing first and x last.
+fn even_box(width: Int, depth: Int, height: Int) -> Text {
+  corners = box(width, depth, height).sorted_by(point => (point.x, point.y, point.z))
+  product_file(corners, Point(width / 2, depth / 2, height / 2))
+}
+
+// The floor's two faces are both stable, and hold the center equally high.
+const keeled_outline = [(-100, 2), (0, 0), (200, 4), (200, 400), (-100, 400)]
+
+fn expect_keeled_sides(corners: [Point], sides: Str) {
+  expect_ending(product_file(corners, Point(0, 0, 200)), "--rock 3 --slope 25", sides)
+}
+
+type Gap = Int where 1 <= it <= 5
+type Grade = Int where -8 <= it <= 8  // In steps of 25%, which often tie with a tipping slope.
+
+test "the help explains the margin, the cost of a larger --rock and the warning" with scenarios {
+  with_tool(() => {
+    help = run_command("--help").stdout
+    expect help.contains("-m, --margin ANGLE") and help.contains("With --margin 3")
+    expect help.contains("can lower a side's tipping slope")
+    expect help.contains("Little to spare for rocking") and help.contains("rule of thumb")
+  })
+}
+
 test "a product with stable, balanced and unstable faces" with scenarios {
   with_tool(() => {
     expect run_command("block --slope 10 --slope -25 -s 70%")
@@ -60,9 +107,6 @@ test "a pose that falls onto an unstable face says so" with scenarios {
     expect output.contains("F1    63.43°   1-2        F3 (unstable)  1 2 3\n")
   })
 }
-
-type Gap = Int where 1 <= it <= 5
-type Grade = Int where -8 <= it <= 8  // In steps of 25%, which often tie with a tipping slope.
 
 // The gaps are from the center to a box's front, bottom, left, right, back and top, which is the
 // order of its faces.
@@ -119,14 +163,6 @@ test "a measured carton is only approved if it may rock" with scenarios {
   })
 }
 
-// The tables of faces come first, as they are without the option.
-fn expect_sides(input: Str, options: Str, sides: Str) {
-  with_tool(() => {
-    faces = run_command("-", input: input).stdout
-    expect run_command("- {options}", input: input) == CommandResult { stdout: "{faces}\n{sides}" }
-  })
-}
-
 test "sides are listed with no slopes, and can fall onto a face that's in none" with scenarios {
   sides = """
     Sides:
@@ -141,7 +177,7 @@ test "sides are listed with no slopes, and can fall onto a face that's in none" 
     S8    0.47°    0.00°     8-6        S7              F12
 
     """
-  expect_sides(carton, "-r 0.6", sides)
+  expect_ending(carton, "-r 0.6", sides)
 }
 
 test "a side takes a balanced face that leans by exactly the angle" with scenarios {
@@ -165,7 +201,11 @@ test "a side takes a balanced face that leans by exactly the angle" with scenari
     Approved for this conveyor: S5
 
     """
-  expect_sides(product_file(corners, Point(0, 0, 100)), "--rock 2% --slope 43 --slope -43.5", sides)
+  expect_ending(
+    product_file(corners, Point(0, 0, 100)),
+    "--rock 2% --slope 43 --slope -43.5",
+    sides,
+  )
 }
 
 test "a group that would tip sooner than its stable face isn't a side" with scenarios {
@@ -190,7 +230,7 @@ test "a group that would tip sooner than its stable face isn't a side" with scen
     Approved for this conveyor: S1 S2 S4 S5 S6
 
     """
-  expect_sides(product_file(corners, Point(0, 0, 100)), "--rock 10 --slope 1 --slope 2", sides)
+  expect_ending(product_file(corners, Point(0, 0, 100)), "--rock 10 --slope 1 --slope 2", sides)
 }
 
 test "with no rocking allowed, each stable pose is a side" with scenarios {
@@ -212,7 +252,7 @@ test "with no rocking allowed, each stable pose is a side" with scenarios {
     Approved for this conveyor: S4
 
     """
-  expect_sides(block, "--rock 0 --slope 10 --slope -25 --slope 70%", sides)
+  expect_ending(block, "--rock 0 --slope 10 --slope -25 --slope 70%", sides)
 }
 
 test "an angle that's out of range or given twice is a wrong option" with scenarios {
@@ -223,22 +263,12 @@ test "an angle that's out of range or given twice is a wrong option" with scenar
   })
 }
 
-test "a larger angle can lower a side's tipping slope, as the help says" with scenarios {
+test "a larger angle can lower a side's tipping slope" with scenarios {
   corners = prism([(-60, 1), (-10, 0), (60, 0), (160, 10), (160, 300), (-60, 300)], 300)
   input = product_file(corners, Point(0, 0, 100))
   with_tool(() => {
     expect run_command("- -r 2", input: input).stdout.contains("\nS3    29.81°   1.15°")
     expect run_command("- -r 6", input: input).stdout.contains("\nS3    25.50°   5.72°")
-    expect run_command("--help").stdout.contains("can lower a side's tipping slope")
-  })
-}
-
-// The tables of faces and sides are those that the product has with no slopes and no margin.
-fn expect_verdict(input: Str, options: Str, verdict: Str, rock: Str = "") {
-  with_tool(() => {
-    tables = run_command("- {rock}", input: input).stdout
-    expect run_command("- {rock} {options}", input: input)
-      == CommandResult { stdout: "{tables}\n{verdict}" }
   })
 }
 
@@ -252,13 +282,7 @@ test "a margin is added to each slope, and the rows show the slopes as given" wi
     Approved for this conveyor: F1 F3 F6
 
     """
-  expect_verdict(block, "--slope 10 --slope 20 --margin 3", verdict)
-}
-
-// The center is in the middle, and the corners are numbered with z changing first and x last.
-fn even_box(width: Int, depth: Int, height: Int) -> Text {
-  corners = box(width, depth, height).sorted_by(point => (point.x, point.y, point.z))
-  product_file(corners, Point(width / 2, depth / 2, height / 2))
+  expect_ending(block, "--slope 10 --slope 20 --margin 3", verdict)
 }
 
 test "a sum that's exactly the tipping slope fails" with scenarios {
@@ -271,7 +295,7 @@ test "a sum that's exactly the tipping slope fails" with scenarios {
     Approved for this conveyor: none
 
     """
-  expect_verdict(even_box(100, 200, 100), "-m 5 --slope 39.99 --slope 40", verdict)
+  expect_ending(even_box(100, 200, 100), "-m 5 --slope 39.99 --slope 40", verdict)
 }
 
 // F2 and F4 tip at a gradient of 25 in 99, which is exactly the sum of 20% and 5%.
@@ -287,7 +311,7 @@ test "it's the angles that add, however they're written" with scenarios {
 
     """
   options = "--margin 5% --slope 19.99% --slope 20% --slope 11.3"
-  expect_verdict(even_box(50, 120, 198), options, verdict)
+  expect_ending(even_box(50, 120, 198), options, verdict)
 }
 
 test "sides are judged with the margin too" with scenarios {
@@ -301,7 +325,12 @@ test "sides are judged with the margin too" with scenarios {
     Approved for this conveyor: S1 S2 S5 S6
 
     """
-  expect_verdict(carton, "--margin 2.50 --slope 15 --slope 23 --slope 50%", verdict, "--rock 2")
+  expect_ending(
+    carton,
+    "--margin 2.50 --slope 15 --slope 23 --slope 50%",
+    verdict,
+    base: "--rock 2",
+  )
 }
 
 test "a sum of 90° or more is no mistake, but nothing survives it" with scenarios {
@@ -317,7 +346,7 @@ test "a sum of 90° or more is no mistake, but nothing survives it" with scenari
 
     """
   options = "--slope 0 --slope 43 --slope 45 --slope 50 --margin 45"
-  expect_verdict(even_box(600, 400, 10), options, verdict)
+  expect_ending(even_box(600, 400, 10), options, verdict)
 }
 
 test "a margin of 0 changes only the heading" with scenarios {
@@ -341,13 +370,6 @@ test "a margin that's out of range or given twice is a wrong option" with scenar
   with_tool(() => {
     refusal = run_command("block --slope 10 {options}")
     expect refusal.exit_code == 2 and refusal.stdout == "" and refusal.stderr.contains("margin")
-  })
-}
-
-test "the help explains the margin" with scenarios {
-  with_tool(() => {
-    help = run_command("--help").stdout
-    expect help.contains("-m, --margin ANGLE") and help.contains("With --margin 3")
   })
 }
 
@@ -393,7 +415,7 @@ test "an approved side that can topple between its faces gets a warning" with sc
     Approved for this conveyor: S2 S4
 
     """
-  expect_sides(product_file(corners, Point(18, -47, -151)), "-r 10 --slope 32", sides)
+  expect_ending(product_file(corners, Point(18, -47, -151)), "-r 10 --slope 32", sides)
 }
 
 test "a carton's side with less to spare than it rocks by gets a warning" with scenarios {
@@ -407,7 +429,7 @@ test "a carton's side with less to spare than it rocks by gets a warning" with s
     Approved for this conveyor: S1 S2 S3 S4 S5 S6
 
     """
-  expect_verdict(carton, "--slope 25.3", verdict, "--rock 2")
+  expect_ending(carton, "--slope 25.3", verdict, base: "--rock 2")
 }
 
 test "a warning goes by any slope with its margin, and leaves out sides that fail" with scenarios {
@@ -422,7 +444,7 @@ test "a warning goes by any slope with its margin, and leaves out sides that fai
     Approved for this conveyor: S1 S2 S5 S6
 
     """
-  expect_verdict(carton, "--slope 10 --slope -29 --margin 3", verdict, "--rock 2")
+  expect_ending(carton, "--slope 10 --slope -29 --margin 3", verdict, base: "--rock 2")
 }
 
 // S3 rocks by 10% and reaches 199 in 475, so what it tips at less what it rocks by is exactly 20%.
@@ -448,21 +470,7 @@ test "a tie warns, and a slope that's just under it doesn't" with scenarios {
 
     """
   (slope, verdict) = each(("20%", tied), ("19.99%", under))
-  expect_verdict(input, "--slope {slope}", verdict, "--rock 6")
-}
-
-test "the help explains the warning" with scenarios {
-  with_tool(() => {
-    help = run_command("--help").stdout
-    expect help.contains("Little to spare for rocking") and help.contains("rule of thumb")
-  })
-}
-
-// The floor's two faces are both stable, and hold the center equally high.
-const keeled_outline = [(-100, 2), (0, 0), (200, 4), (200, 400), (-100, 400)]
-
-fn expect_keeled_sides(corners: [Point], sides: Str) {
-  expect_sides(product_file(corners, Point(0, 0, 200)), "--rock 3 --slope 25", sides)
+  expect_ending(input, "--slope {slope}", verdict, base: "--rock 6")
 }
 
 test "of two equally high poses, the one with the least x under the center starts" with scenarios {
@@ -569,12 +577,6 @@ test "points that aren't corners keep their numbers, in a named file" with scena
     scenarios.write_file("parts/box.txt", product_file(points, Point(10, 20, 20)))
     expect run_command("parts/box.txt -s -49.9% --slope 26.56")
       == CommandResult { stdout: expected }
-  })
-}
-
-fn expect_report(input: Str, options: Str, report: Str) {
-  with_tool(() => {
-    expect run_command("- {options}", input: input) == CommandResult { stdout: report }
   })
 }
 
@@ -736,13 +738,6 @@ test "a side whose rim is above the center is judged with its margin" with scena
 
     """
   expect_report(product_file(shapes.dish, Point(0, 0, 0)), "-r 6 -s 85 -m 2", expected)
-}
-
-fn expect_bad_product(input: Str, message: Str) {
-  with_tool(() => {
-    expect run_command("- -s 10", input: input)
-      == CommandResult { exit_code: 1, stderr: "rests: {message}\n" }
-  })
 }
 
 test "a product whose center is on its surface is refused" with scenarios {
