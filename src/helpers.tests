@@ -8,7 +8,11 @@ import ./product { Product }
 import ./rock_limit { RockLimit }
 import ./slope { Slope }
 
+pub type MarginGrade = Int where 0 <= it <= 100
+
 pub fn slope_of(text: Str) -> Slope { Slope.read(text) else panic("that's a slope") }
+
+pub fn slopes_of(grades: [i8]) -> List<Slope> { grades.map(grade => slope_of("{grade}%")) }
 
 pub fn margin_of(text: Str) -> Margin { Margin.read(text) else panic("that's a margin") }
 
@@ -29,3 +33,16 @@ pub fn poses_of(item: Product) -> List<Pose> { item.faces.map(face => pose.on(fa
 
 // Names an edge by its corners, apart from the code that does so for the report.
 pub fn ends(edge: Edge) -> Text { "{edge.start.number}-{edge.end.number}" }
+
+// One face mustn't widen the rows of the others, or the report could grow as the square of the
+// product. So no line may have more padding than fits on a screen.
+pub fn without_padding(report: Str) -> Text {
+  var printed = ""
+  for line in report.lines() {
+    unpadded = line.words().list().join(" ")
+    expect line.size - unpadded.size < 80
+    printed.add("{unpadded}\n")
+  }
+
+  printed
+}

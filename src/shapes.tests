@@ -1,5 +1,7 @@
 // Shapes that several modules' tests use.
+import math { tau }
 import random
+import ./product { Product }
 import ./space { Point }
 
 // Bits 0, 1 and 2 of a corner's position say whether it's at the far end of x, y and z.
@@ -52,6 +54,20 @@ pub fn prism(outline: [(Int, Int)], half_length: Int) -> List<Point> {
   outline.map(((x, z)) => Point(x, -half_length, z))
     + outline.map(((x, z)) => Point(x, half_length, z))
 }
+
+// A cone whose base is nearly round, with a radius of a million. It leans by twice `offset`, so
+// that its center is `offset` away from the middle of its base.
+pub fn leaning_cone(count: Int, offset: Int) -> Product {
+  var corners = List.filled_by(count, i => {
+    turn = tau * F64(i) / F64(count)
+    Point(millionths(turn.cos()) - offset, millionths(turn.sin()), -1_000_000)
+  })
+
+  corners.push(Point(offset, 0, 1_000_000))
+  Product(corners, Point(0, 0, 0))
+}
+
+fn millionths(ratio: F64) -> Int { (ratio * 1e6).to_int() else panic("a sine is at most 1") }
 
 // A dish with a flat foot, whose four sides rise by 10% to a lid that's above the origin.
 pub const dish = [
