@@ -48,7 +48,9 @@ test "any degrees lie between their bounds" (degrees: Degrees, bits: u64) {
   expect_sound(spread_degrees(bits))
 }
 
-test "so do the smallest and the largest" { expect_sound(each(0.000000001, 89.999999999)) }
+test "the smallest and the largest degrees lie between their bounds" {
+  expect_sound(each(0.000000001, 89.999999999))
+}
 
 test "the first hundredth to fail doesn't depend on the guess" {
   guess = each(-5.0, 0.0, 26.56, 26.57, 45.0, 200.0, F64.nan())

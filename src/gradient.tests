@@ -2,7 +2,7 @@ import ./arc
 import ./helpers { are_equal }
 import ./rounding
 
-test "it's the angles that add, and not the grades" {
+test "two gradients add as their angles do, and not as their grades" {
   total = sum(of_grade(each(20, -20)), of_grade(5))
   expect are_equal(total, Gradient(25, 99).angle()) and of_grade(25).angle().is_below(total)
   expect are_equal(sum(of_grade(50), rounding.gradient_of(45)), of_grade(300).angle())

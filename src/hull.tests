@@ -110,16 +110,19 @@ test "the faces are those that a search of every plane finds" (grid: List<GridPo
   expect_the_faces_that_a_search_finds(grid.map(spot => spot.point()))
 }
 
-test "the search agrees on a measured carton, whose sides are nearly flat" (seed: u64, unit: Unit) {
+test "a measured carton's faces are those that a search of every plane finds" (
+  seed: u64,
+  unit: Unit,
+) {
   var rng = random.new(seed)
   expect_the_faces_that_a_search_finds(shapes.measured_carton(edit rng, unit))
 }
 
-test "the search agrees on points that are scattered anywhere" (points: [Point; 9]) {
+test "scattered points have the faces that a search of every plane finds" (points: [Point; 9]) {
   expect_the_faces_that_a_search_finds(points)
 }
 
-test "the check refuses a face that's inside out, cut in two or has a needless corner" {
+test "the hull's check refuses a face that's inside out, cut in two or has a needless corner" {
   corners = box(2, 2, 2)
   good = build(corners)
   expect is_sharp_solid(good) and not is_sharp_solid([])

@@ -70,7 +70,7 @@ test "a margin that's out of range or given twice is a wrong option" with scenar
   })
 }
 
-test "an angle that's out of range or given twice is a wrong option" with scenarios {
+test "a --rock that's out of range or given twice is a wrong option" with scenarios {
   options = each("--rock 10.01", "--rock -1", "--rock 1 --rock 2", "-r 1 -r 1", "-r 18%", "--rock")
   with_tool(() => {
     refusal = run_command("carton {options}")

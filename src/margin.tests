@@ -5,7 +5,7 @@ import ./helpers { are_equal, margin_of, slope_of }
 
 fn judged(text: Str, extra: Str) -> Angle { margin_of(extra).add_to(slope_of(text)) }
 
-test "it's written like a slope, from 0° to 45° or from 0% to 100%" {
+test "a margin is written like a slope, from 0° to 45° or from 0% to 100%" {
   for text in ["0", "0%", "0.000000001", "3°", "45", "1e1", "46%", "100%"] {
     expect Margin.read(text) is not none
   }
@@ -15,7 +15,7 @@ test "it's written like a slope, from 0° to 45° or from 0% to 100%" {
   }
 }
 
-test "it's shown as a slope would be, and a slope keeps its own label" {
+test "a margin is shown as a slope would be, and a slope keeps its own label" {
   expect "{margin_of("2.50")} {margin_of("5%")} {margin_of("-0")}" == "2.5° 5% 0°"
   expect JudgedSlope(slope_of("-20.0%"), margin_of("3")).label == "-20%"
 }

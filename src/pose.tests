@@ -16,7 +16,7 @@ fn describe(pose: Pose) -> Text {
   }
 }
 
-test "the center inside, on and beyond an edge" {
+test "a pose is stable, balanced or unstable as the center is inside, on or beyond an edge" {
   expect describe(on_base(Point(39, 30, 10))) == "tips at 5.71 over 4-2"
   expect describe(on_base(Point(40, 30, 10))) == "balanced on 4-2"
   expect describe(on_base(Point(41, 30, 10))) == "beyond 4-2"

@@ -26,21 +26,21 @@ fn ramp(end: Int, x: Int, z: Int, unit: Int = 1) -> Rocking {
 }
 
 // The reach is 53.13°, whose tangent is 4/3, and the lean is 8.13°, whose tangent is 1/7.
-test "a group that tips at exactly 45° shows that, and doesn't tip above it" {
+test "a group that tips at exactly 45° shows that, and doesn't survive it" {
   rocking = ramp(50, 120, -90)
   expect rocking.describe() == "rocks by 8.14, tips at 45.00 over 7-3"
   expect not rocking.survives(rounding.angle_of(45))
   expect rocking.survives(rounding.angle_of(44.999999999))
 }
 
-test "one unit in 10^18 decides it" {
+test "one unit in 10^18 decides whether a group survives 45°" {
   unit = 10.pow(16) / 2
   expect ramp(50 * unit, 120 * unit - 1, -90 * unit, unit).floor_tipping_degrees() == 44.99
   expect ramp(50 * unit, 120 * unit + 1, -90 * unit, unit).survives(rounding.angle_of(45))
 }
 
 // The tangent of 5° is 0.0874886635259240052.
-test "what it rocks by is rounded up from the exact angle" {
+test "what a group rocks by is rounded up from the exact angle" {
   (unit, run) = (10.pow(16) / 2, 10.pow(18))
   expect ramp(0, run, 87_488_663_525_924_005 - 100 * unit, unit).ceil_rocking_degrees() == 5
   expect ramp(0, run, 87_488_663_525_924_006 - 100 * unit, unit).ceil_rocking_degrees() == 5.01

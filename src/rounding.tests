@@ -85,7 +85,7 @@ test "any degrees are rounded up, by less than 10^-11" (degrees: Degrees, bits: 
   expect_rounded_up(spread_degrees(bits))
 }
 
-test "so are the degrees next to an exact angle or a right angle" {
+test "degrees next to an exact angle or a right angle are rounded up, by less than 10^-11" {
   for whole in [0, 30, 45, 60, 90] {
     for step in -20..=20 {
       expect_rounded_up(Degrees.of(Amount.units(whole * 1_000_000_000 + step)) else continue)
@@ -93,7 +93,7 @@ test "so are the degrees next to an exact angle or a right angle" {
   }
 }
 
-test "so is every angle that a report can show" {
+test "every angle that a report can show is rounded up, by less than 10^-11" {
   whole = each(0..90)
   for count in 100 * whole..100 * (whole + 1) {
     degrees: Degrees = Amount.units(count * 10_000_000)
@@ -121,13 +121,15 @@ test "degrees agree with the arctangent" (rise: u16, run: u16) {
   expect exact - 0.01 < shown <= exact
 }
 
-test "degrees have the angle that they have as a slope" (degrees: Degrees) {
+test "degrees other than 30 and 60 are rounded alike as a Gradient and as an Angle" (
+  degrees: Degrees,
+) {
   if degrees == 30 or degrees == 60 { return }
   expect are_equal(gradient_of(degrees).angle(), angle_of(degrees))
 }
 
 // The tangents, times 10^18 and rounded down, are 1/√3 and √3.
-test "but 30° and 60° are rounded up, and only just" {
+test "as gradients, 30° and 60° are rounded up, and only just" {
   known: List<(Degrees, Int)> = [(30, 577_350_269_189_625_764), (60, 1_732_050_807_568_877_293)]
   for (degrees, rise) in known {
     rounded = gradient_of(degrees).angle()

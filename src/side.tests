@@ -83,7 +83,11 @@ test "on a pebble, no pose or approval is lost, and an approved side holds the p
   expect_what_must_hold(Product(shapes.pebble(edit rng), Point(0, 0, 0)), tenths)
 }
 
-test "the same holds on a measured carton" (seed: u64, unit: Unit, tenths: Tenths) {
+test "on a carton, no pose or approval is lost, and an approved side holds the plumb line" (
+  seed: u64,
+  unit: Unit,
+  tenths: Tenths,
+) {
   var rng = random.new(seed)
   expect_what_must_hold(Product(shapes.measured_carton(edit rng, unit), Point(3, -2, 1)), tenths)
 }

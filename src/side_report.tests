@@ -77,7 +77,12 @@ test "a pebble's warning starts at the grade that a model gives" (
   expect_the_model_warnings(Product(shapes.pebble(edit rng), Point(0, 0, 0)), rock, margin, pick)
 }
 
-test "so does a measured carton's" (seed: u64, rock: RockGrade, margin: SmallMargin, pick: u8) {
+test "a measured carton's warning starts at the grade that a model gives" (
+  seed: u64,
+  rock: RockGrade,
+  margin: SmallMargin,
+  pick: u8,
+) {
   var rng = random.new(seed)
   item = Product(shapes.measured_carton(edit rng, :coarse), Point(3, -2, 1))
   expect_the_model_warnings(item, rock, margin, pick)

@@ -26,7 +26,7 @@ test "a margin is added to each slope, and the rows show the slopes as given" wi
 }
 
 // F2 and F4 tip at a gradient of 25 in 99, which is exactly the sum of 20% and 5%.
-test "it's the angles that add, however they're written" with scenarios {
+test "a slope and a margin add as angles, however they're written" with scenarios {
   verdict = """
     Belt slopes, with a margin of 5%:
     Slope   Poses that survive
@@ -41,7 +41,7 @@ test "it's the angles that add, however they're written" with scenarios {
   expect_ending(even_box(50, 120, 198), options, verdict)
 }
 
-test "a sum that's exactly the tipping slope fails" with scenarios {
+test "a pose fails if a slope plus the margin is exactly its tipping slope" with scenarios {
   verdict = """
     Belt slopes, with a margin of 5°:
     Slope   Poses that survive
@@ -54,7 +54,7 @@ test "a sum that's exactly the tipping slope fails" with scenarios {
   expect_ending(even_box(100, 200, 100), "-m 5 --slope 39.99 --slope 40", verdict)
 }
 
-test "a sum of 90° or more is no mistake, but nothing survives it" with scenarios {
+test "a slope plus the margin may be 90° or more, but nothing survives that" with scenarios {
   verdict = """
     Belt slopes, with a margin of 45°:
     Slope  Poses that survive
@@ -86,7 +86,7 @@ test "with no slopes, the margin isn't shown" with scenarios {
   })
 }
 
-test "sides are judged with the margin too" with scenarios {
+test "sides are judged with the margin" with scenarios {
   verdict = """
     Belt slopes, with a margin of 2.5°:
     Slope  Sides that survive

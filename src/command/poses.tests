@@ -7,7 +7,7 @@ import /src/space { Point }
 type Gap = Int where 1 <= it <= 5
 type Grade = Int where -8 <= it <= 8  // In steps of 25%, which often tie with a tipping slope.
 
-test "a product with stable, balanced and unstable faces" with scenarios {
+test "stable, balanced and unstable faces each have a table" with scenarios {
   with_tool(() => {
     expect run_command("block --slope 10 --slope -25 -s 70%")
       == CommandResult { stdout: block_report }

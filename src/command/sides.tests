@@ -58,7 +58,7 @@ test "sides are listed with no slopes, and can fall onto a face that's in none" 
   expect_ending(carton, "-r 0.6", sides)
 }
 
-test "a side takes a balanced face that leans by exactly the angle" with scenarios {
+test "a side takes a balanced face that leans by exactly the limit" with scenarios {
   corners = prism([(-100, 0), (0, 0), (100, 2), (100, 180), (-100, 180)], 200)
   sides = """
     Sides:
@@ -111,7 +111,7 @@ test "a group that would tip sooner than its stable face isn't a side" with scen
   expect_ending(product_file(corners, Point(0, 0, 100)), "--rock 10 --slope 1 --slope 2", sides)
 }
 
-test "a larger angle can lower a side's tipping slope" with scenarios {
+test "a larger --rock can lower a side's tipping slope" with scenarios {
   corners = prism([(-60, 1), (-10, 0), (60, 0), (160, 10), (160, 300), (-60, 300)], 300)
   input = product_file(corners, Point(0, 0, 100))
   with_tool(() => {
@@ -141,7 +141,7 @@ test "of two equally high poses, the one with the least x under the center start
   expect_keeled_sides(prism(keeled_outline, 300), sides)
 }
 
-test "it still starts if the corners are in another order" with scenarios {
+test "the corners' order doesn't change which of two equally high poses starts" with scenarios {
   sides = """
     Sides:
     Side  Tips at  Rocks by  Over edge  Falls onto  Faces
@@ -162,7 +162,7 @@ test "it still starts if the corners are in another order" with scenarios {
   expect_keeled_sides(prism(keeled_outline.reversed(), 300), sides)
 }
 
-test "measuring along other axes can settle the tie the other way" with scenarios {
+test "measuring along other axes can change which of two equally high poses starts" with scenarios {
   sides = """
     Sides:
     Side  Tips at  Rocks by  Over edge  Falls onto  Faces

@@ -66,7 +66,7 @@ test "a warning goes by any slope with its margin, and leaves out sides that fai
 }
 
 // S3 rocks by 10% and reaches 199 in 475, so what it tips at less what it rocks by is exactly 20%.
-test "a tie warns, and a slope that's just under it doesn't" with scenarios {
+test "a side is warned of from exactly what it tips at less what it rocks by" with scenarios {
   corners = prism([(-199, 0), (60, 0), (360, 30), (360, 700), (-199, 700)], 400)
   input = product_file(corners, Point(0, 0, 475))
   tied = """
