@@ -44,7 +44,7 @@ pub fn approves(standing: Pose, slopes: [JudgedSlope]) -> Bool {
 }
 
 // An approved pose doesn't topple. Let gravity lean from the face's normal in any direction, by as
-// much as any listed slope: the product's weight still holds it back from every edge.
+// much as any slope with its margin: the product's weight still holds it back from every edge.
 pub proof fn approved_pose_never_topples(
   face: Face,
   center: Point,

@@ -1,7 +1,8 @@
-// Vectors as a textbook has them, for claims to use. None of this is built into the program.
+// Geometry as a textbook has it, for claims to use: vectors and planes, angles and the sine's
+// series, arcs and their sums, and the nearest point of a segment. Its numbers have no limit, and
+// none of it is built into the program. The lemmas about it are in the parts below.
 //
-// In other modules, a spec function that's named `ideal_x` says what the function `x` should
-// return.
+// In other modules, a spec function named `ideal_x` says what the function `x` should return.
 part proofs/ideal, proofs/arcs, proofs/nearest, proofs/sums
 
 pub spec data Vector { x: Int, y: Int, z: Int }

@@ -1,5 +1,5 @@
-// A plain model of the report without --rock. It takes each pose from the code, and shares none of
-// its wording, its layout or its verdict.
+// A plain model of the report without --rock. It takes the poses, the slopes and their rounding
+// from the code, and works out the tables and the verdict by itself.
 import ./arc
 import ./helpers { ends, poses_of }
 import ./hull { Edge, Face }

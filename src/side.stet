@@ -190,8 +190,8 @@ pub proof fn approved_pose_has_an_approved_side(
 }
 
 // Let an approved side lie on any of its faces, and let gravity lean from that face's normal in any
-// direction, by as much as any listed slope: the plumb line from the center is still strictly
-// inside the rim. This says nothing of its way from one face to another.
+// direction, by as much as any slope with its margin: the plumb line from the center is still
+// strictly inside the rim. This says nothing of its way from one face to another.
 pub proof fn approved_side_holds_the_plumb_line(
   item: Product,
   poses: [Pose],

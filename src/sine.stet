@@ -3,6 +3,7 @@ import big { Integer }
 import ./angle { Angle, Degrees }
 import ./ideal
 
+// Returns an angle that's at least these degrees, and hardly more.
 pub fn just_above(degrees: Degrees) -> Angle {
   claim result.value() == ideal.just_above(degrees.units)
 

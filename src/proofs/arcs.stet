@@ -8,10 +8,6 @@ pub proof fn arcs_are_ordered(a: Arc, b: Arc, c: Arc) {
   claim if not b.is_below(a) and b.is_below(c) { a.is_below(c) }
 }
 
-pub proof fn arc_keeps_order(a: Angle, b: Angle) {
-  claim a.arc().is_below(b.arc()) == a.is_below(b)
-}
-
 pub proof fn arc_is_valid(a: Vector, b: Vector) {
   require a.length_squared() > 0, b.length_squared() > 0
 

@@ -1,7 +1,7 @@
 part of mesh
 
 // A triangle has the same plane whichever of its edges is taken first.
-pub proof fn plane_from_edge(points: [Point], triangle: Triangle, edge: Edge, point: ideal.Vector) {
+proof fn plane_from_edge(points: [Point], triangle: Triangle, edge: Edge, point: ideal.Vector) {
   require triangle.has(edge)
 
   claim triangle.ideal_plane(points).height(point)
