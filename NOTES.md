@@ -26,8 +26,6 @@ Below, a slope is a listed slope plus any margin.
 ## Other rules
 - "Falls onto" is the first face that's hit, or its side. The report doesn't follow the roll.
 - A line, and any comment on it, ends at any of Unicode's line breaks, such as LF, CR LF or CR.
-- A negative slope is a decline, and is judged as the same incline is.
-- With no slopes, the report has no verdict.
 - A point that's inside the hull, or partway along an edge or on a face, keeps its number but isn't
   listed.
 - Faces are numbered in order of their lists of corners.
