@@ -26,9 +26,7 @@ pub proof fn sum_stays_below(a: Arc, b: Arc, total: Arc, small_a: Arc, small_b: 
 
   // The three arcs change one at a time. The parts swap places, since only the first may shrink.
   part_may_shrink(a, b, total, small_a)
-  sum_commutes(small_a, b, total)
   part_may_shrink(b, small_a, total, small_b)
-  sum_commutes(small_a, small_b, total)
   total_may_grow(small_a, small_b, total, large)
 }
 
@@ -138,10 +136,6 @@ proof fn gap_is_covered(x: Int, y: Int, z: Int) {
 
   gap = if x > z { x - z } else { z - x }
   roots_keep_order(x * x, y, signed_square(z), x * x, gap * gap, signed_square(z))
-}
-
-proof fn sum_commutes(a: Arc, b: Arc, total: Arc) {
-  claim sum_is_below(a, b, total) == sum_is_below(b, a, total)
 }
 
 // The three numbers whose roots `sum_is_below` compares.
