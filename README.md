@@ -195,8 +195,9 @@ These hold for every product, on the runs that finish. They rely on the checks i
 2. **An approved side holds the plumb line.** On those slopes, however it's turned, the line is
    strictly inside the side's rim while the product lies on one of the side's faces.
 3. **Each pose is judged exactly.** It's stable just when the center is strictly inside its face. It
-   tips at the slope of its weakest edge, and is approved just when there are slopes and all are
-   gentler than that. A side is approved in the same way, by what it tips at.
+   tips at the slope of its weakest edge, and is approved just when there are slopes and each, with
+   any margin and once it's rounded up, is gentler than that. A side is approved in the same way, by
+   what it tips at.
 4. **Rocking loses nothing.** Every stable pose is in exactly one side, no face is in two, and the
    side of an approved pose is approved.
 5. **The faces enclose the product.** No given point sticks out past one, their corners are given
@@ -218,9 +219,9 @@ If one of these checks failed, it would be a bug, and `rests` would stop with ex
 report.
 
 - **Rounding a slope can refuse a pose, but not approve one.** A grade, and 0°, 30°, 45° and 60°,
-  are proved to be judged exactly, and so is a grade plus a grade, 0° or 45°. Any other degrees are
-  rounded up, and that's checked. The check uses whole numbers, and takes 30 decimal places of π and
-  the sine's series on trust.
+  are proved to be judged exactly, and so is a grade plus a grade, 0° or 45°. Other degrees are
+  rounded up, as are 30° and 60° before they're added to a grade, and that's checked. The check uses
+  whole numbers, and takes 30 decimal places of π and the sine's series on trust.
 - **The hull is a proper solid.** As it grows, each edge that it grows from bends inward, and every
   edge has a face on its other side. In the end it has at least four faces, no edge is listed twice
   in one direction, every outline turns left at each corner, and no edge has the same plane on both
